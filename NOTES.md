@@ -1,0 +1,24 @@
+# Notes
+
+## Open questions
+- **Is rows per execution a lower bound when a worker is missing?** No: the missing worker could
+  pull an average either way. So rows, executions and times are marked `>=`, while averages and
+  shares are marked `~`, and an estimate that's blamed on such figures is called unconfirmed.
+- **What is "earliest"?** Here it's a badly wrong step with no badly wrong step anywhere beneath it.
+  A second, unrelated mistake further up is listed too, but as a later one.
+- **Which reader pays for a shared step?** The one with the lowest number. The other readers' totals
+  leave it out, so that the printed tree adds up.
+- **Should replacements agree between captures?** They agree only within one copy. Anything more
+  would need a secret key or a saved list of the real names.
+- **Should a damaged worker section count as a missing one?** For now the whole file is refused.
+
+## Rules that must always hold
+1. A shared step's work is counted exactly once in the totals.
+2. A step is never blamed for running many times: its estimate is compared with its rows per
+   execution.
+3. If a worker's section is missing, every figure that it could change is marked, and a lower bound
+   is never above the true figure.
+4. The same run gives the same figures, whether it was stored as running totals or as increments.
+5. A step is only named as the start of a bad estimate if nothing beneath it is badly wrong.
+6. A redacted copy gives away no private name, and has the same plan and figures as the original.
+7. A damaged capture is refused and not misread, and no file of mine is ever overwritten.
