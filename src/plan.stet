@@ -1,0 +1,107 @@
+// The graph of steps. A step's inputs come before it, so the last step is the root.
+
+pub type StepId = Size
+pub type NameId = Size
+pub type WorkerId = Size
+
+pub table Operator | code: Int | title: Str {
+  scan             | 1         | "Scan"
+  index_scan       | 2         | "Index scan"
+  filter           | 3         | "Filter"
+  hash_join        | 4         | "Hash join"
+  merge_join       | 5         | "Merge join"
+  nested_loop      | 6         | "Nested loop"
+  aggregate        | 7         | "Aggregate"
+  sort             | 8         | "Sort"
+  limit            | 9         | "Limit"
+  materialize      | 10        | "Materialize"
+  append           | 11        | "Append"
+  gather           | 12        | "Gather"
+}
+
+pub data Step {
+  operator: Operator,
+  estimate: Int,  // the rows that the planner expected from one execution by one worker
+  names: List<NameId> = [],
+  inputs: List<StepId> = [],
+  workers: List<WorkerId> = [0],  // those that were given the step, in rising order
+} where estimate >= 0
+
+pub type BadPlan = empty | late_input(StepId) | unread(StepId) | bad_workers(StepId)
+
+pub fn BadPlan.message(self) -> Text {
+  match self {
+    :empty => "the plan has no steps"
+    :late_input(id) => "step #{id} has an input that doesn't come before it"
+    :unread(id) => "step #{id} isn't the last, but no step reads it"
+    :bad_workers(id) => "step #{id} must list one or more workers, in rising order"
+  }
+}
+
+// Each step but the root has an owner, which is the first step that reads it. The owners make a
+// tree out of the graph, along which work is both added up and printed.
+pub type Plan { pub readonly steps: List<Step>, pub readonly owners: List<StepId> }
+  claim @owners.size == @steps.size - 1
+  claim every id, step in @steps {
+    every input in step.inputs { input < id }
+  }
+  claim every id, owner in @owners { id < owner and reads(@steps, owner, id) }
+
+spec fn reads(steps: [Step], reader: Int, input: Int) -> Bool {
+  0 <= reader < steps.size and steps[reader].inputs.any(id => id == input)
+}
+
+pub fn Plan.new(take steps: List<Step>) -> Plan {
+  if steps.is_empty() { fail BadPlan.empty }
+  for id, step in steps {
+    if step.inputs.any(input => input >= id) { fail BadPlan.late_input(id) }
+    if step.workers.is_empty() or not is_rising(step.workers) { fail BadPlan.bad_workers(id) }
+  }
+
+  owners = find_owners(steps)
+  Plan { steps, owners }
+}
+
+fn is_rising(workers: [WorkerId]) -> Bool {
+  every at in 1..workers.size { workers[at - 1] < workers[at] }
+}
+
+fn find_owners(steps: [Step]) -> List<StepId> {
+  require steps.size > 0
+  claim if succeeds { result.size == steps.size - 1 }
+  claim if succeeds {
+    every id, owner in result { reads(steps, owner, id) }
+  }
+
+  var first_readers = Map<StepId, StepId>()
+  for id, step in steps {
+    invariant every known, reader in first_readers { reads(steps, reader, known) }
+
+    for input in step.inputs {
+      invariant every known, reader in first_readers { reads(steps, reader, known) }
+
+      if not first_readers.has(input) { first_readers[input] = id }
+    }
+  }
+
+  var owners = List<StepId>()
+  for id in 0..steps.size - 1 {
+    invariant owners.size == id and every known, owner in owners { reads(steps, owner, known) }
+
+    owners.push(first_readers.get(id) else fail BadPlan.unread(id))
+  }
+
+  owners
+}
+
+pub fn Plan.root(self) -> StepId { @owners.size }
+
+// Says how many times each step is named as an input. A step is shared if that's more than once.
+pub fn Plan.use_counts(self) -> List<Int> {
+  var counts = List.filled(@steps.size, 0)
+  for step in @steps {
+    for input in step.inputs { counts[input] += 1 }
+  }
+
+  counts
+}
