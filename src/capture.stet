@@ -1,0 +1,84 @@
+// What a capture holds, and how its workers' counters are combined.
+import ./counters { Counter, Counters, Revision }
+import ./names { Name }
+import ./plan { Plan, StepId, WorkerId }
+
+// One worker's readings of each step, oldest first. A step that it never started may be left out.
+pub data Section { readings: Map<StepId, List<Counters>> = Map() }
+
+pub data Capture {
+  revision: Revision,
+  names: List<Name>,
+  plan: Plan,
+  sections: Map<WorkerId, Section>,
+}
+
+// One step's counters, over all of its workers. They're lower bounds if `is_partial`.
+pub data Work { counters: Counters, is_partial: Bool }
+
+// What the capture says that one worker did for one step.
+pub spec fn Capture.recorded(self, worker: WorkerId, id: StepId, counter: Counter) -> Int {
+  claim result >= 0
+
+  section = @sections.get(worker) else return 0
+  readings = section.readings.get(id) else return 0
+  @revision.amount(readings, counter)
+}
+
+pub spec fn Capture.is_work_of(self, id: StepId, work: Work) -> Bool {
+  step = @plan.steps.get(id) else return false
+  work.is_partial == step.workers.any(worker => not @sections.has(worker))
+    and every counter: Counter {
+      work.counters.value(counter) == step.workers.sum(worker => @recorded(worker, id, counter))
+    }
+}
+
+pub fn Capture.work(self, id: StepId) -> Work {
+  require id < @plan.steps.size
+  claim if succeeds { @is_work_of(id, result) }
+
+  workers = @plan.steps[id].workers
+  var total = Counters {}
+  for at, worker in workers {
+    invariant every counter: Counter {
+      total.value(counter) == workers[..at].sum(done => @recorded(done, id, counter))
+    }
+
+    section = @sections.get(worker) else continue
+    readings = section.readings.get(id) else continue
+    total = total.plus(@revision.total(readings))
+  }
+
+  Work { counters: total, is_partial: workers.any(worker => not @sections.has(worker)) }
+}
+
+// If `seen` is `whole` with any of its sections lost, none of its counters is above the true one,
+// and those that aren't marked as partial are the true ones.
+pub proof fn lost_sections_give_lower_bounds(
+  whole: Capture,
+  seen: Capture,
+  id: StepId,
+  counter: Counter,
+) {
+  require seen.revision == whole.revision and seen.plan.steps == whole.plan.steps
+  require id < whole.plan.steps.size
+  require every worker, section in seen.sections {
+    whole.sections.get(worker) is some(original) and identical(section, original)
+  }
+
+  claim if seen.work(id) returns found and whole.work(id) returns truth {
+    found.counters.value(counter) <= truth.counters.value(counter)
+      and (found.is_partial or found.counters.value(counter) == truth.counters.value(counter))
+  }
+}
+
+// Every worker that was given a step, in rising order.
+pub fn Capture.workers(self) -> List<WorkerId> {
+  var workers = Set<WorkerId>()
+  for step in @plan.steps { workers.extend(step.workers) }
+  workers.keys().sorted()
+}
+
+pub fn Capture.missing_workers(self) -> List<WorkerId> {
+  @workers().filter(worker => not @sections.has(worker))
+}

@@ -1,0 +1,41 @@
+import ./plan { Step }
+
+fn ran(rows: Int) -> List<Counters> { [Counters { rows, executions: 1, micros: rows * 2 }] }
+
+// Workers 1 and 2 scan, and worker 0 gathers their rows.
+fn parallel_scan() -> Capture {
+  Capture {
+    revision: :increments,
+    names: [],
+    plan: Plan([
+      Step { operator: :scan, estimate: 35, workers: [1, 2] },
+      Step { operator: :gather, estimate: 70, inputs: [0] },
+    ]),
+    sections: Map.of_pairs([
+      (0, Section { readings: Map.of_pairs([(1, ran(70))]) }),
+      (1, Section { readings: Map.of_pairs([(0, ran(30))]) }),
+      (2, Section { readings: Map.of_pairs([(0, ran(40))]) }),
+    ]),
+  }
+}
+
+test "workers' counters are added up" {
+  expect parallel_scan().work(0)
+    == Work { counters: Counters { rows: 70, executions: 2, micros: 140 }, is_partial: false }
+  expect parallel_scan().workers() == [0, 1, 2]
+  expect parallel_scan().missing_workers().is_empty()
+}
+
+test "a missing section marks only the steps that its worker was given" {
+  var seen = parallel_scan()
+  _ = seen.sections.swap_remove(2)
+  expect seen.work(0) == Work { counters: ran(30)[0], is_partial: true }
+  expect seen.work(1) == Work { counters: ran(70)[0], is_partial: false }
+  expect seen.missing_workers() == [2]
+}
+
+test "an idle worker isn't a missing one" {
+  var seen = parallel_scan()
+  seen.sections[2] = Section {}
+  expect seen.work(0) == Work { counters: ran(30)[0], is_partial: false }
+}
