@@ -1,0 +1,60 @@
+// Where the time went: each step's own work, and its total with the steps that it owns.
+import ./capture { Capture, Work }
+import ./counters { Count }
+import ./plan { Plan }
+
+pub data Total { micros: Count, is_partial: Bool }
+
+// Both lists have an item for each step.
+pub data Profile { own: List<Work>, totals: List<Total> }
+
+pub fn Profile.new(capture: Capture) -> Profile {
+  claim if succeeds {
+    result.own.size == result.totals.size == capture.plan.steps.size
+  }
+
+  claim if succeeds {
+    every id, work in result.own { capture.is_work_of(id, work) }
+  }
+
+  // The query's total has each step's time exactly once, however many steps read it.
+  claim if succeeds { is_total_of(result.totals[capture.plan.root()], result.own) }
+
+  var own = List<Work>()
+  for id in 0..capture.plan.steps.size {
+    invariant own.size == id and every done, work in own { capture.is_work_of(done, work) }
+
+    own.push(capture.work(id))
+  }
+
+  totals = add_up(capture.plan, own)
+  Profile { own, totals }
+}
+
+pub spec fn is_total_of(total: Total, own: [Work]) -> Bool {
+  total.micros == own.sum(work => work.counters.micros)
+    and total.is_partial == own.any(work => work.is_partial)
+}
+
+fn add_up(plan: Plan, own: [Work]) -> List<Total> {
+  require own.size == plan.steps.size
+  claim if succeeds {
+    result.size == own.size and is_total_of(result[plan.root()], own)
+  }
+
+  var totals = own.map(work => Total { micros: work.counters.micros, is_partial: work.is_partial })
+
+  // A step comes before its owner, so its total is complete by the time that it's passed up.
+  for id, owner in plan.owners {
+    invariant totals.size == own.size
+    invariant totals[id..].sum(total => total.micros) == own.sum(work => work.counters.micros)
+    invariant totals[id..].any(total => total.is_partial) == own.any(work => work.is_partial)
+
+    totals[owner] = Total {
+      micros: counters.add(totals[owner].micros, totals[id].micros),
+      is_partial: totals[owner].is_partial or totals[id].is_partial,
+    }
+  }
+
+  totals
+}

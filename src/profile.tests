@@ -1,0 +1,42 @@
+import ./counters { Counters }
+import ./plan { Step, StepId }
+import ./worlds { World }
+
+fn reading(inputs: [StepId]) -> Step { Step { operator: :append, estimate: 1, inputs } }
+fn took(micros: Count) -> Work { Work { counters: Counters { micros }, is_partial: false } }
+
+test "a shared step is counted once, under its first reader" {
+  diamond = Plan([reading([]), reading([0]), reading([0, 0]), reading([1, 2])])
+  totals = add_up(diamond, [took(1000), took(100), took(10), took(1)])
+  expect totals.map(total => total.micros) == [1000, 1100, 10, 1111]
+}
+
+test "a total that doesn't fit is refused" {
+  expect add_up(Plan([reading([]), reading([0])]), [
+    took(Int.max_value()),
+    took(1),
+  ]) fails :too_large
+}
+
+// Follows first readers upward from `id`, and says whether they lead to `top`.
+fn is_counted_under(world: World, id: StepId, top: StepId) -> Bool {
+  if id == top { return true }
+  for reader in 0..world.drafts.size {
+    if world.inputs(reader).has(id) { return is_counted_under(world, reader, top) }
+  }
+
+  false
+}
+
+test "every step's total matches a slow model" (world: World) {
+  for top, total in Profile(world.capture()).totals {
+    var expected = Total { micros: 0, is_partial: false }
+    for id in 0..world.drafts.size {
+      if not is_counted_under(world, id, top) { continue }
+      expected.micros += world.seen(id).sum(burst => Int(burst.micros))
+      if world.lost_some_of(id) { expected.is_partial = true }
+    }
+
+    expect total == expected
+  }
+}

@@ -1,0 +1,58 @@
+// Builds small captures of any shape from generated values.
+import ./capture { Capture, Section }
+import ./counters { Counters, Revision }
+import ./plan { Plan, Step, StepId, WorkerId }
+
+type Worker = Int where 0 <= it <= 2
+pub data Burst { worker: Worker, rows: u16, executions: u8, micros: u32 }
+pub data Draft { estimate: u8, inputs: List<u8>, bursts: List<Burst> } where bursts.size <= 6
+
+pub data World { revision: Revision, drafts: List<Draft>, lost: List<Worker> }
+  where 1 <= drafts.size <= 12
+
+pub fn World.inputs(self, id: StepId) -> List<StepId> {
+  if id == 0 { return [] }
+  var inputs: List<StepId> = @drafts[id].inputs.map(choice => StepId(Int(choice) % id))
+  if id == @drafts.size - 1 {
+    for other in 0..id {
+      if not any reader in 0..id { @inputs(reader).has(other) } { inputs.push_unique(other) }
+    }
+  }
+
+  inputs
+}
+
+// Worker 0 is given every step, and the others are given those that they worked on.
+pub fn World.workers(self, id: StepId) -> List<WorkerId> {
+  var workers: List<WorkerId> = [0]
+  for burst in @drafts[id].bursts { workers.push_unique(burst.worker) }
+  workers.sorted()
+}
+
+pub fn World.capture(self) -> Capture {
+  var steps = List<Step>(), sections = Map<WorkerId, Section>()
+  for id, draft in @drafts {
+    workers = @workers(id)
+    steps.push(Step { operator: :append, estimate: draft.estimate, inputs: @inputs(id), workers })
+    for worker in workers.filter(worker => not @lost.any(lost => lost == worker)) {
+      increments = draft.bursts.filter(burst => burst.worker == worker).map(burst => Counters {
+        rows: burst.rows,
+        executions: burst.executions,
+        micros: burst.micros,
+      })
+
+      sections.get_or_insert(worker, Section {}).readings[id] = @revision.readings(increments)
+    }
+  }
+
+  Capture { revision: @revision, names: [], plan: Plan(steps), sections }
+}
+
+// The bursts of a step that weren't lost with their worker's section.
+pub fn World.seen(self, id: StepId) -> List<Burst> {
+  @drafts[id].bursts.filter(burst => not @lost.has(burst.worker))
+}
+
+pub fn World.lost_some_of(self, id: StepId) -> Bool {
+  @lost.any(worker => @workers(id).has(worker))
+}
