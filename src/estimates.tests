@@ -1,0 +1,63 @@
+import ./profile { Profile }
+import ./worlds { World }
+
+fn verdict(estimate: Count, rows: Count, executions: Count) -> Miss? {
+  judge(estimate, Counters { rows, executions }, 10)
+}
+
+test "a repeated step is judged by one execution" {
+  expect verdict(4, rows: 400_000, executions: 100_000) is none
+  expect verdict(400, rows: 400, executions: 100) == Miss { direction: :high, times: 100 }
+}
+
+test "the factor itself is badly wrong, and just under it isn't" {
+  expect verdict(5, rows: 150, executions: 3) == Miss { direction: :low, times: 10 }
+  expect verdict(5, rows: 149, executions: 3) is none
+  expect verdict(50, rows: 15, executions: 3) == Miss { direction: :high, times: 10 }
+  expect verdict(50, rows: 16, executions: 3) is none
+}
+
+test "less than a row counts as one, and a step that never ran isn't judged" {
+  expect verdict(1, rows: 2, executions: 1000) is none
+  expect verdict(0, rows: 9, executions: 1) is none
+  expect verdict(500, rows: 0, executions: 1) == Miss { direction: :high, times: 500 }
+  expect verdict(500, rows: 0, executions: 0) is none
+}
+
+test "the largest numbers are compared exactly" {
+  most = Int.max_value()
+  expect verdict(most, rows: most, executions: most) == Miss { direction: :high, times: most }
+  expect verdict(0, rows: most, executions: 1) == Miss { direction: :low, times: most }
+}
+
+fn is_badly_wrong(world: World, id: StepId, factor: Int) -> Bool {
+  rows = world.seen(id).sum(burst => Int(burst.rows))
+  runs = world.seen(id).sum(burst => Int(burst.executions))
+  (a, b) = (max(rows, runs), max(Int(world.drafts[id].estimate), 1) * runs)
+  runs > 0 and max(a, b) >= factor * min(a, b)
+}
+
+fn beneath(world: World, top: StepId) -> Set<StepId> {
+  var found = Set.of(world.inputs(top))
+  for id in reverse 0..top {
+    if found.has(id) { found.extend(world.inputs(id)) }
+  }
+
+  found
+}
+
+test "findings match a slow model" (world: World, extra: u8) {
+  factor = 2 + Int(extra)
+  whole = world.capture()
+  findings = find(whole.plan, Profile(whole).own, factor)
+  for id, finding in findings {
+    below = beneath(world, id)
+    is_wrong = is_badly_wrong(world, id, factor)
+    expect (finding.miss is not none) == is_wrong
+    expect finding.is_earliest()
+      == (is_wrong and not below.any(other => is_badly_wrong(world, other, factor)))
+    expect finding.is_unconfirmed
+      == (world.lost_some_of(id) or below.any(other => world.lost_some_of(other)))
+    if finding.follows is some(first) { expect below.has(first) and findings[first].is_earliest() }
+  }
+}
