@@ -72,13 +72,6 @@ pub proof fn lost_sections_give_lower_bounds(
   }
 }
 
-// Every worker that was given a step, in rising order.
-pub fn Capture.workers(self) -> List<WorkerId> {
-  var workers = Set<WorkerId>()
-  for step in @plan.steps { workers.extend(step.workers) }
-  workers.keys().sorted()
-}
-
 pub fn Capture.missing_workers(self) -> List<WorkerId> {
-  @workers().filter(worker => not @sections.has(worker))
+  @plan.workers().filter(worker => not @sections.has(worker))
 }

@@ -22,7 +22,7 @@ fn parallel_scan() -> Capture {
 test "workers' counters are added up" {
   expect parallel_scan().work(0)
     == Work { counters: Counters { rows: 70, executions: 2, micros: 140 }, is_partial: false }
-  expect parallel_scan().workers() == [0, 1, 2]
+  expect parallel_scan().plan.workers() == [0, 1, 2]
   expect parallel_scan().missing_workers().is_empty()
 }
 

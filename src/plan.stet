@@ -105,3 +105,15 @@ pub fn Plan.use_counts(self) -> List<Int> {
 
   counts
 }
+
+// Every worker that was given a step, in rising order.
+pub fn Plan.workers(self) -> List<WorkerId> {
+  var workers = Set<WorkerId>()
+  for step in @steps { workers.extend(step.workers) }
+  workers.keys().sorted()
+}
+
+pub fn Plan.gives(self, id: StepId, worker: WorkerId) -> Bool {
+  step = @steps.get(id) else return false
+  step.workers.get(step.workers.partition_point(other => other < worker)) == worker
+}

@@ -1,0 +1,98 @@
+import codec
+import ./worlds { World }
+
+// These bytes were put together from FORMAT.md with Python's zlib, and not by `encode`.
+fn known_file() -> List<u8> {
+  digits = "51504c4e480101bd04d4ef4e040101017449e51d86"
+    + "500a0101ac020100000200012d6f1a88570a01010002030104050209b89708c7"
+  codec.from_hex(digits) else panic("these are hex digits")
+}
+
+test "a file that another program wrote is read, and written back the same" {
+  known = decode(known_file())
+  expect known.revision == :running_totals
+  expect known.names == [Name { kind: :table, text: "t" }]
+  expect known.plan.steps == [Step { operator: :scan, estimate: 300, names: [0], workers: [0, 1] }]
+  expect known.work(0).counters == Counters { rows: 5, executions: 2, micros: 9 }
+  expect known.missing_workers() == [0]
+  expect encode(known) == known_file()
+}
+
+test "what's written reads back the same" (world: World, pool: Set<Name>) {
+  original = Capture { ..world.capture(), names: pool.keys() }
+  found = decode(encode(original))
+  expect found.revision == original.revision and found.names == original.names
+  expect found.plan.steps == original.plan.steps and found.sections == original.sections
+}
+
+test "any change to one byte is refused" {
+  for at in 0..known_file().size {
+    for flipped in 1..=255 {
+      var file = known_file()
+      file[at] ^= u8(flipped)
+      expect decode(file) fails Unreadable { .. }
+    }
+  }
+}
+
+test "a file that's cut is refused, unless it only loses whole workers' sections" {
+  size = each(0..known_file().size)
+  if size == 37 {
+    expect decode(known_file()[..size]).missing_workers() == [0, 1]
+  } else {
+    expect decode(known_file()[..size]) fails Unreadable {
+      problem: :cut_short | :not_a_capture,
+      ..,
+    }
+  }
+}
+
+// The sections of a valid file, for a test to spoil one of. They're given correct checksums.
+data Bodies {
+  header: List<u8> = [2],
+  pool: List<u8> = [1, 1, 1, 't'],
+  steps: List<u8> = [2, 1, 5, 1, 0, 0, 1, 0, 12, 5, 0, 1, 0, 1, 1],
+  workers: List<List<u8>> = [[0, 1, 0, 1, 5, 1, 9]],
+}
+
+fn Bodies.file(self) -> List<u8> {
+  var file = copy "QPLN".bytes
+  put_section(edit file, 'H', (edit body) => body.extend(@header))
+  put_section(edit file, 'N', (edit body) => body.extend(@pool))
+  put_section(edit file, 'P', (edit body) => body.extend(@steps))
+  for worker in @workers {
+    put_section(edit file, 'W', (edit body) => body.extend(worker))
+  }
+
+  file
+}
+
+fn Bodies.problem(self) -> Problem? {
+  _ = decode(@file()) catch e { return e.problem }
+  none
+}
+
+test "each mistake inside a section is named" {
+  expect Bodies {}.problem() is none
+  expect Bodies { header: [3] }.problem() == :unknown_revision(3)
+  expect Bodies { header: [2, 0] }.problem() == :extra_bytes
+  expect Bodies { header: List.filled(9, u8(0x80)) + [1] }.problem() == :huge_number
+  expect Bodies { pool: [1, 7, 1, 't'] }.problem() == :bad_name
+  expect Bodies { pool: [1, 1, 1, 0xff] }.problem() == :bad_name
+  expect Bodies { pool: [2, 1, 1, 't', 1, 1, 't'] }.problem() == :repeated_name
+  expect Bodies { pool: [0] }.problem() == :unknown_name(0)
+  expect Bodies { steps: [0xff, 0xff, 0xff, 0xff, 0x7f] }.problem() == :cut_short
+  expect Bodies { steps: [1, 13, 5, 0, 0, 1, 0] }.problem() == :unknown_operator(13)
+  expect Bodies { steps: [1, 1, 5, 0, 1, 0, 1, 0] }.problem() == :bad_plan(:late_input(0))
+  expect Bodies { workers: [[2, 0]] }.problem() == :unexpected_worker(2)
+  expect Bodies { workers: [[0, 0], [0, 0]] }.problem() == :unexpected_worker(0)
+  expect Bodies { workers: [[0, 2, 0, 0, 0, 0]] }.problem() == :unexpected_step(0)
+  expect Bodies { workers: [[0, 1, 1, 0]] }.problem() == :unexpected_step(1)
+  expect Bodies { workers: [[0, 1, 2, 0]] }.problem() == :unexpected_step(2)
+}
+
+test "a section that doesn't belong is refused, with its place" {
+  var file = known_file()
+  put_section(edit file, 'H', (edit body) => body.push(2))
+  expect decode(file) fails Unreadable { offset: 53, problem: :misplaced_section }
+}
