@@ -1,0 +1,103 @@
+// Makes captures to try the tool on.
+import ./capture { Capture, Section }
+import ./counters { Count, Counters, Revision }
+import ./names { Kind, Name }
+import ./plan { NameId, Operator, Plan, Step, StepId, WorkerId }
+
+// What one worker did for one step.
+data Run { worker: WorkerId, counters: Counters }
+
+fn run(worker: WorkerId, rows: Count, micros: Count, executions: Count = 1) -> Run {
+  Run { worker, counters: Counters { rows, executions, micros } }
+}
+
+type Builder {
+  revision: Revision,
+  pool: Map<Name, NameId> = Map(),
+  steps: List<Step> = [],
+  sections: Map<WorkerId, Section> = Map(),
+}
+
+fn Builder.add(
+  edit self,
+  operator: Operator,
+  inputs: [StepId],
+  words: [(Kind, Str)],
+  estimate: Count,
+  runs: [Run],
+) -> StepId {
+  id = @steps.size
+  var step = Step { operator, estimate, inputs, workers: runs.map(one => one.worker) }
+  for (kind, text) in words {
+    next = @pool.size
+    step.names.push(@pool.get_or_insert(Name { kind, text }, next))
+  }
+
+  @steps.push(step)
+  for one in runs {
+    readings = @revision.readings(in_two_parts(one.counters)) catch _ {
+      panic("the parts of a count add up to that count")
+    }
+
+    @sections.get_or_insert(one.worker, Section {}).readings[id] = readings
+  }
+
+  id
+}
+
+// With a single reading, the two revisions would store the same numbers.
+fn in_two_parts(whole: Counters) -> List<Counters> {
+  Counters { rows, executions, micros } = whole
+  [
+    Counters {
+      rows: rows.ceil_div(2),
+      executions: executions.ceil_div(2),
+      micros: micros.ceil_div(2),
+    },
+    Counters { rows: rows / 2, executions: executions / 2, micros: micros / 2 },
+  ]
+}
+
+fn Builder.finish(take self) -> Capture {
+  graph = Plan(@steps) catch _ { panic("a sample's steps make a valid plan") }
+  Capture { revision: @revision, names: @pool.keys(), plan: graph, sections: @sections }
+}
+
+// "Which of Wellington's larger orders were refunded?" The planner makes two mistakes: it takes
+// city and country to be independent, and its count of refunds is out of date.
+pub fn refunds(revision: Revision) -> Capture {
+  var query = Builder { revision }
+  customers = query.add(:scan, [], [(:table, "customers")], 100_000, [
+    run(1, 101_200, 61_400),
+    run(2, 99_500, 58_900),
+    run(3, 99_300, 60_200),
+  ])
+  locals = query.add(
+    :filter,
+    [customers],
+    [(:column, "country"), (:value, "NZ"), (:column, "city"), (:value, "Wellington")],
+    20,
+    [run(1, 820, 9100), run(2, 770, 8800), run(3, 810, 8900)],
+  )
+  orders = query.add(:index_scan, [], [(:table, "orders"), (:index, "by_customer")], 5, [
+    run(1, 4150, 402_000, 820),
+    run(2, 3890, 371_500, 770),
+    run(3, 4200, 395_300, 810),
+  ])
+  joined = query.add(:nested_loop, [locals, orders], [], 100, [
+    run(1, 4150, 5200),
+    run(2, 3890, 4900),
+    run(3, 4200, 5100),
+  ])
+  gathered = query.add(:gather, [joined], [], 300, [run(0, 12_240, 14_600)])
+  saved =
+    query.add(:materialize, [gathered], [(:subplan, "local_orders")], 300, [run(0, 12_240, 22_300)])
+  average =
+    query.add(:aggregate, [saved], [(:builtin, "avg"), (:column, "price")], 1, [run(0, 1, 3100)])
+  refunded = query.add(:scan, [], [(:table, "refunds")], 50_000, [run(0, 1200, 88_000)])
+  matched =
+    query.add(:hash_join, [saved, refunded], [(:column, "order_id")], 250, [run(0, 410, 131_700)])
+  larger = query.add(:nested_loop, [average, matched], [(:column, "price")], 80, [run(0, 130, 900)])
+  _ = query.add(:sort, [larger], [(:function, "fraud_score")], 80, [run(0, 130, 2400)])
+  query.finish()
+}
