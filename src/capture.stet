@@ -1,7 +1,7 @@
 // What a capture holds, and how its workers' counters are combined.
 import ./counters { Counter, Counters, Revision }
 import ./names { Name }
-import ./plan { Plan, StepId, WorkerId }
+import ./plan { NameId, Plan, StepId, WorkerId }
 
 // One worker's readings of each step, oldest first. A step that it never started may be left out.
 pub data Section { readings: Map<StepId, List<Counters>> = Map() }
@@ -74,4 +74,8 @@ pub proof fn lost_sections_give_lower_bounds(
 
 pub fn Capture.missing_workers(self) -> List<WorkerId> {
   @plan.workers().filter(worker => not @sections.has(worker))
+}
+
+pub fn Capture.name(self, id: NameId) -> read Name {
+  @names.get(id) else panic("a step's names are checked against the pool as it's read")
 }

@@ -73,6 +73,8 @@ pub fn find(plan: Plan, own: [Work], factor: Factor) -> List<Finding> {
 }
 
 fn earliest_beneath(step: Step, findings: [Finding]) -> StepId? {
+  require every input in step.inputs { input < findings.size }
+
   for input in step.inputs {
     if findings[input].follows is some(earliest) { return earliest }
     if findings[input].miss is not none { return input }

@@ -5,8 +5,10 @@ import cli
 import io
 import system
 import ./capture { Capture }
-import ./counters { Revision }
+import ./counters { BadReadings, Revision }
+import ./estimates { Factor }
 import ./plan { WorkerId }
+import ./report { Report }
 import ./samples
 import ./wire
 
@@ -15,7 +17,12 @@ claim never uses files except [io.read, io.save_new]
 
 // Reads captures of query plans, and shows where the time and the bad estimates began.
 type Command =
-  | sample(SampleOptions)  // write a sample capture
+  | sample(SampleOptions)                // write a sample capture
+  | show(file: cli.File, ReportOptions)  // print the annotated plan and its slowest steps
+
+data ReportOptions {
+  factor: Factor = 10,  // an estimate is bad if it's this many times too low or too high
+}
 
 data SampleOptions {
   out: cli.File,                   // the new file to write
@@ -24,19 +31,25 @@ data SampleOptions {
 }
 
 Command is cli.Cli
+ReportOptions is cli.Cli
 SampleOptions is cli.Cli { out as "-o --out" }
 
-data Failure { exit_code: u8, message: Text }
+data BadUsage { message: Text }
 
-fn bad_usage(take message: Text) -> Failure { Failure { exit_code: 2, message } }
+fn load(file: cli.File) -> Capture { wire.decode(io.read(file.path())) }
 
 fn save(capture: Capture, out: cli.File) { io.save_new(out.path(), wire.encode(capture)) }
 
+fn print(text: Str) { io.with_stdout(add => add(text)) }
+
 fn sample(options: SampleOptions) -> Capture {
-  revision = Revision.numbered(options.revision) else fail bad_usage("--revision must be 1 or 2")
+  revision = Revision.numbered(options.revision)
+    else fail BadUsage { message: "--revision must be 1 or 2" }
   var made = samples.refunds(revision)
   for worker in options.without_worker {
-    if not made.sections.has(worker) { fail bad_usage("the sample has no worker {worker}") }
+    if not made.sections.has(worker) {
+      fail BadUsage { message: "the sample has no worker {worker}" }
+    }
   }
 
   made.sections.retain((worker, _) => not options.without_worker.has(worker))
@@ -46,14 +59,21 @@ fn sample(options: SampleOptions) -> Capture {
 fn run(command: Command) {
   match command {
     :sample(options) => save(sample(options), options.out)
+    :show(file, options) => print(Report(load(file), options.factor).annotated_plan())
   }
+}
+
+fn refuse(exit_code: u8, message: Str) -> u8 {
+  io.report(exit_code, "planread: {system.unquoted_line(message)}")
 }
 
 fn main() -> u8 {
   command = cli.read<Command>("planread") catch e { return cli.report(e) }
   run(command) catch failure {
     return match failure {
-      Failure(e) => io.report(e.exit_code, "planread: {system.unquoted_line(e.message)}")
+      wire.Unreadable(e) => refuse(1, e.message())
+      BadReadings(e) => refuse(1, e.message)
+      BadUsage(e) => refuse(2, e.message)
       io.Error(e) => io.report(3, "planread: {e}")
     }
   }

@@ -58,3 +58,96 @@ test "two commands at once act as if one ran after the other" (
 ) with scenarios {
   with_tool(() => check_concurrent(first.arguments, second.arguments))
 }
+
+const whole_plan = """
+  11 steps, 4 workers, revision 2 (increments)
+
+   Total ms     Own ms     Rows  Execs  Rows/exec  Estimate  Step
+  1,654.300      2.400      130      1      130.0        80  #10 Sort [fraud_score]
+  1,651.900      0.900      130      1      130.0        80  └─ #9 Nested loop [price]
+  1,431.300      3.100        1      1        1.0         1     ├─ #6 Aggregate [avg, price]
+  1,428.200     22.300   12,240      1   12,240.0       300     │  └─ #5 Materialize [local_orders] (shared, used 2 times)  ! 40x too low
+  1,405.900     14.600   12,240      1   12,240.0       300     │     └─ #4 Gather  ! 40x too low
+  1,391.300     15.200   12,240      3    4,080.0       100     │        └─ #3 Nested loop  ! 40x too low
+    207.300     26.800    2,400      3      800.0        20     │           ├─ #1 Filter [country, 'NZ', city, 'Wellington']  !! 40x too low
+    180.500    180.500  300,000      3  100,000.0   100,000     │           │  └─ #0 Scan [customers]
+  1,168.800  1,168.800   12,240  2,400        5.1         5     │           └─ #2 Index scan [orders, by_customer]
+    219.700    131.700      410      1      410.0       250     └─ #8 Hash join [order_id]
+                                                                   ├─ #5 (shared, counted under #6)
+     88.000     88.000    1,200      1    1,200.0    50,000        └─ #7 Scan [refunds]  !! 41x too high
+
+  !! is an earliest bad estimate, and ! is one that has another beneath it.
+
+  Time over all workers: 1,654.300 ms
+     Own ms  Share  Slowest steps
+  1,168.800  70.6%  #2 Index scan [orders, by_customer]
+    180.500  10.9%  #0 Scan [customers]
+    131.700   7.9%  #8 Hash join [order_id]
+     88.000   5.3%  #7 Scan [refunds]
+     26.800   1.6%  #1 Filter [country, 'NZ', city, 'Wellington']
+
+  """
+
+const partial_plan = """
+  11 steps, 4 workers, revision 2 (increments)
+  No section from worker 2: >= marks a lower bound, and ~ could go either way.
+
+     Total ms     Own ms       Rows    Execs   Rows/exec  Estimate  Step
+  >=1,210.200      2.400        130        1       130.0        80  #10 Sort [fraud_score]
+  >=1,207.800      0.900        130        1       130.0        80  └─ #9 Nested loop [price]
+    >=987.200      3.100          1        1         1.0         1     ├─ #6 Aggregate [avg, price]
+    >=984.100     22.300     12,240        1    12,240.0       300     │  └─ #5 Materialize [local_orders] (shared, used 2 times)  ! 40x too low (unconfirmed)
+    >=961.800     14.600     12,240        1    12,240.0       300     │     └─ #4 Gather  ! 40x too low (unconfirmed)
+    >=947.200   >=10.300    >=8,350      >=2    ~4,175.0       100     │        └─ #3 Nested loop  ! ~41x too low (unconfirmed)
+    >=139.600   >=18.000    >=1,630      >=2      ~815.0        20     │           ├─ #1 Filter [country, 'NZ', city, 'Wellington']  !! ~40x too low (unconfirmed)
+    >=121.600  >=121.600  >=200,500      >=2  ~100,250.0   100,000     │           │  └─ #0 Scan [customers]
+    >=797.300  >=797.300    >=8,350  >=1,630        ~5.1         5     │           └─ #2 Index scan [orders, by_customer]
+      219.700    131.700        410        1       410.0       250     └─ #8 Hash join [order_id]
+                                                                          ├─ #5 (shared, counted under #6)
+       88.000     88.000      1,200        1     1,200.0    50,000        └─ #7 Scan [refunds]  !! 41x too high
+
+  !! is an earliest bad estimate, and ! is one that has another beneath it.
+
+  Time over all workers: >=1,210.200 ms
+     Own ms   Share  Slowest steps
+  >=797.300  ~65.8%  #2 Index scan [orders, by_customer]
+    131.700  ~10.8%  #8 Hash join [order_id]
+  >=121.600  ~10.0%  #0 Scan [customers]
+     88.000   ~7.2%  #7 Scan [refunds]
+     22.300   ~1.8%  #5 Materialize [local_orders]
+
+  """
+
+test "show prints the plan, with lower bounds where a worker is missing" with scenarios {
+  with_tool(() => {
+    expect run_command("show whole") == CommandResult { stdout: whole_plan }
+    expect run_command("show partial") == CommandResult { stdout: partial_plan }
+  })
+}
+
+test "a file that can't be read or understood is refused" with scenarios {
+  command = "show"
+  with_tool(() => {
+    write_file("text", "hello")
+    write_file("cut", contents("whole")[..20])
+
+    // The sample's increments shrink, so they can't be running totals.
+    write_file("mislabeled", wire.encode(Capture {
+      ..samples.refunds(:increments),
+      revision: :running_totals,
+    }))
+
+    expect run_command("{command} text") == refusal(1, "this isn't a plan capture")
+    expect run_command("{command} cut") == refusal(1, "section at byte 11: it's cut short")
+    expect run_command("{command} mislabeled") == refusal(1, "a running total goes down")
+    expect run_command("{command} absent") == refusal(3, "\"absent\": no such file or folder")
+  })
+}
+
+test "a reader that goes away ends the tool with 141" with scenarios {
+  with_tool(() => {
+    process = start_command("show whole")
+    process.close_output()
+    expect process.wait_for_exit(1m) == 141
+  })
+}

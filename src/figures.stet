@@ -1,0 +1,35 @@
+// How numbers are written. Nothing is rounded up, so a printed lower bound is still one.
+import ./capture { Work }
+import ./counters { Count }
+import ./profile { Total }
+
+fn bound(text: Str, is_partial: Bool) -> Text {
+  if is_partial { ">={text}" } else { text }
+}
+
+// A ratio of two lower bounds is no bound at all, so it gets a mark of its own.
+pub fn ratio(text: Str, is_partial: Bool) -> Text {
+  if is_partial { "~{text}" } else { text }
+}
+
+pub fn count(number: Count, is_partial: Bool) -> Text { bound(number.with_commas(), is_partial) }
+
+pub fn milliseconds(micros: Count, is_partial: Bool) -> Text {
+  bound("{(micros / 1000).with_commas()}.{(micros % 1000).zero_pad(3)}", is_partial)
+}
+
+pub fn rows_per_execution(work: Work) -> Text {
+  Work { counters: actual, is_partial } = work
+  if actual.executions == 0 {
+    return if is_partial { "?" } else { "-" }
+  }
+
+  tenths = i128(actual.rows % actual.executions) * 10 / actual.executions
+  ratio("{(actual.rows / actual.executions).with_commas()}.{tenths}", is_partial)
+}
+
+pub fn share(micros: Count, whole: Total) -> Text {
+  if whole.micros == 0 { return "-" }
+  tenths = i128(micros) * 1000 / whole.micros
+  ratio("{tenths / 10}.{tenths % 10}%", whole.is_partial)
+}

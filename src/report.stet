@@ -1,0 +1,122 @@
+// The text that the commands print.
+import printf
+import unicode
+import ./capture { Capture }
+import ./estimates { Factor, Finding }
+import ./figures
+import ./names { Name }
+import ./outline
+import ./plan { StepId }
+import ./profile { Profile }
+
+const slowest_shown = 5
+const name_bytes_shown = 128
+
+pub type Report { capture: Capture, profile: Profile, factor: Factor, findings: List<Finding> }
+  claim @capture.plan.steps.size == @profile.own.size == @profile.totals.size == @findings.size
+
+pub fn Report.new(take capture: Capture, factor: Factor) -> Report {
+  times = Profile(capture)
+  findings = estimates.find(capture.plan, times.own, factor)
+  Report { capture, profile: times, factor, findings }
+}
+
+pub fn Report.annotated_plan(self) -> Text { "{@summary()}{@warning()}\n{@tree()}\n{@slowest()}" }
+
+fn Report.summary(self) -> Text {
+  steps = @capture.plan.steps.size.with_noun("step", "steps")
+  workers = @capture.plan.workers().size.with_noun("worker", "workers")
+  "{steps}, {workers}, revision {@capture.revision.number} ({@capture.revision.meaning})\n"
+}
+
+fn Report.warning(self) -> Text {
+  missing = @capture.missing_workers().map(worker => "{worker}")
+  if missing.is_empty() { return "" }
+  noun = if missing.size == 1 { "worker" } else { "workers" }
+  "No section from {noun} {missing.join(", ")}: >= marks a lower bound, and ~ could go either way.\n"
+}
+
+fn Report.tree(self) -> Text {
+  uses = @capture.plan.use_counts()
+  var rows: List<List<Text>> = [
+    ["Total ms", "Own ms", "Rows", "Execs", "Rows/exec", "Estimate", "Step"],
+  ]
+  for line in outline.lines(@capture.plan) {
+    id = line.id
+    if line.is_reference {
+      note = "#{id} (shared, counted under #{@capture.plan.owners[id]})"
+      rows.push(["", "", "", "", "", "", line.branch + note])
+      continue
+    }
+
+    var step = line.branch + @label(id)
+    if uses[id] > 1 { step += " (shared, used {uses[id]} times)" }
+    if @miss(id) is some(miss) {
+      step += if @findings[id].is_earliest() { "  !! {miss}" } else { "  ! {miss}" }
+    }
+
+    (own, total) = (@profile.own[id], @profile.totals[id])
+    rows.push([
+      figures.milliseconds(total.micros, total.is_partial),
+      figures.milliseconds(own.counters.micros, own.is_partial),
+      figures.count(own.counters.rows, own.is_partial),
+      figures.count(own.counters.executions, own.is_partial),
+      figures.rows_per_execution(own),
+      @capture.plan.steps[id].estimate.with_commas(),
+      step,
+    ])
+  }
+
+  table = unicode.format_table(rows, List.filled(6, unicode.Align.right))
+  if @findings.all(finding => finding.miss is none) { return table }
+  table + "\n!! is an earliest bad estimate, and ! is one that has another beneath it.\n"
+}
+
+fn Report.slowest(self) -> Text {
+  whole = @profile.totals[@capture.plan.root()]
+  heading = "Time over all workers: {figures.milliseconds(whole.micros, whole.is_partial)} ms\n"
+  if whole.micros == 0 { return heading }
+
+  var timed = List<StepId>()
+  for id, own in @profile.own {
+    if own.counters.micros > 0 { timed.push(id) }
+  }
+
+  timed.sort_by_int(id => -@profile.own[id].counters.micros)
+  var rows: List<List<Text>> = [["Own ms", "Share", "Slowest steps"]]
+  for id in timed.first_items(slowest_shown) {
+    own = @profile.own[id]
+    micros = own.counters.micros
+    rows.push([
+      figures.milliseconds(micros, own.is_partial),
+      figures.share(micros, whole),
+      @label(id),
+    ])
+  }
+
+  heading + unicode.format_table(rows, [:right, :right])
+}
+
+fn Report.label(self, id: StepId) -> Text {
+  require id < @capture.plan.steps.size
+
+  step = @capture.plan.steps[id]
+  if step.names.is_empty() { return "#{id} {step.operator.title}" }
+  "#{id} {step.operator.title} [{step.names.map(name => shown(@capture.name(name))).join(", ")}]"
+}
+
+// Names come from customers, so they may be very long or hold a terminal's escape codes.
+fn shown(name: Name) -> Text {
+  var text = printf.replace_control_chars(name.text.first_bytes(name_bytes_shown))
+  if name.text.size > name_bytes_shown { text += "…" }
+  if name.kind is :value { "'{text}'" } else { text }
+}
+
+fn Report.miss(self, id: StepId) -> Text? {
+  require id < @capture.plan.steps.size
+
+  finding = @findings[id]
+  miss = try finding.miss
+  times = figures.ratio(miss.times.with_commas(), @profile.own[id].is_partial)
+  "{times}x too {miss.direction.name}" + if finding.is_unconfirmed { " (unconfirmed)" } else { "" }
+}
