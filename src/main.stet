@@ -17,8 +17,9 @@ claim never uses files except [io.read, io.save_new]
 
 // Reads captures of query plans, and shows where the time and the bad estimates began.
 type Command =
-  | sample(SampleOptions)                // write a sample capture
-  | show(file: cli.File, ReportOptions)  // print the annotated plan and its slowest steps
+  | sample(SampleOptions)                     // write a sample capture
+  | show(file: cli.File, ReportOptions)       // print the annotated plan and its slowest steps
+  | estimates(file: cli.File, ReportOptions)  // find the earliest badly wrong row estimates
 
 data ReportOptions {
   factor: Factor = 10,  // an estimate is bad if it's this many times too low or too high
@@ -60,6 +61,7 @@ fn run(command: Command) {
   match command {
     :sample(options) => save(sample(options), options.out)
     :show(file, options) => print(Report(load(file), options.factor).annotated_plan())
+    :estimates(file, options) => print(Report(load(file), options.factor).bad_estimates())
   }
 }
 

@@ -125,8 +125,42 @@ test "show prints the plan, with lower bounds where a worker is missing" with sc
   })
 }
 
+const whole_estimates = """
+  Earliest estimates that are off by 10x or more:
+    #1 Filter [country, 'NZ', city, 'Wellington']: 40x too low
+      rows per execution: 20 estimated, 800.0 actual; executions: 3
+    #7 Scan [refunds]: 41x too high
+      rows per execution: 50,000 estimated, 1,200.0 actual; executions: 1
+
+  Later ones, which may have inherited the mistake:
+    #3 Nested loop: 40x too low, after #1
+    #4 Gather: 40x too low, after #1
+    #5 Materialize [local_orders]: 40x too low, after #1
+
+  """
+
+test "estimates blames the two planted mistakes, and not the repeated lookup" with scenarios {
+  with_tool(() => {
+    expect run_command("estimates whole") == CommandResult { stdout: whole_estimates }
+    expect run_command("estimates whole --factor 42").stdout
+      == "No estimate is off by 42x or more.\n"
+  })
+}
+
+test "estimates says which findings a missing worker could change" with scenarios {
+  with_tool(() => {
+    found = run_command("estimates partial").stdout
+    expect found.starts_with("No section from worker 2:")
+    expect found.contains("'Wellington']: ~40x too low (unconfirmed)\n")
+    expect found.contains("20 estimated, ~815.0 actual; executions: >=2\n")
+    expect found.contains("#7 Scan [refunds]: 41x too high\n")
+    expect run_command("estimates partial --factor 42").stdout
+      .ends_with("more for the workers that reported.\n")
+  })
+}
+
 test "a file that can't be read or understood is refused" with scenarios {
-  command = "show"
+  command = each("show", "estimates")
   with_tool(() => {
     write_file("text", "hello")
     write_file("cut", contents("whole")[..20])

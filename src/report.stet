@@ -23,6 +23,44 @@ pub fn Report.new(take capture: Capture, factor: Factor) -> Report {
 
 pub fn Report.annotated_plan(self) -> Text { "{@summary()}{@warning()}\n{@tree()}\n{@slowest()}" }
 
+pub fn Report.bad_estimates(self) -> Text {
+  var earliest = "", later = ""
+  for id, finding in @findings {
+    miss = @miss(id) else continue
+    if finding.follows is some(first) {
+      later += "  {@label(id)}: {miss}, after #{first}\n"
+    } else {
+      earliest += "  {@label(id)}: {miss}\n    {@evidence(id)}\n"
+    }
+  }
+
+  if earliest.is_empty() {
+    scope = if @findings[@capture.plan.root()].is_unconfirmed {
+      " for the workers that reported"
+    } else {
+      ""
+    }
+
+    return "{@warning()}No estimate is off by {@factor}x or more{scope}.\n"
+  }
+
+  var text = "{@warning()}Earliest estimates that are off by {@factor}x or more:\n{earliest}"
+  if not later.is_empty() {
+    text += "\nLater ones, which may have inherited the mistake:\n{later}"
+  }
+
+  text
+}
+
+fn Report.evidence(self, id: StepId) -> Text {
+  require id < @capture.plan.steps.size
+
+  own = @profile.own[id]
+  estimate = @capture.plan.steps[id].estimate.with_commas()
+  executions = figures.count(own.counters.executions, own.is_partial)
+  "rows per execution: {estimate} estimated, {figures.rows_per_execution(own)} actual; executions: {executions}"
+}
+
 fn Report.summary(self) -> Text {
   steps = @capture.plan.steps.size.with_noun("step", "steps")
   workers = @capture.plan.workers().size.with_noun("worker", "workers")
