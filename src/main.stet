@@ -8,6 +8,8 @@ import ./capture { Capture }
 import ./counters { BadReadings, Revision }
 import ./estimates { Factor }
 import ./plan { WorkerId }
+import ./profile { Profile }
+import ./redact
 import ./report { Report }
 import ./samples
 import ./wire
@@ -20,6 +22,7 @@ type Command =
   | sample(SampleOptions)                     // write a sample capture
   | show(file: cli.File, ReportOptions)       // print the annotated plan and its slowest steps
   | estimates(file: cli.File, ReportOptions)  // find the earliest badly wrong row estimates
+  | redact(file: cli.File, RedactOptions)     // write a copy with its private names replaced
 
 data ReportOptions {
   factor: Factor = 10,  // an estimate is bad if it's this many times too low or too high
@@ -31,7 +34,12 @@ data SampleOptions {
   without_worker: List<WorkerId>,  // leave out this worker's section
 }
 
+data RedactOptions {
+  out: cli.File,  // the new file to write
+}
+
 Command is cli.Cli
+RedactOptions is cli.Cli { out as "-o --out" }
 ReportOptions is cli.Cli
 SampleOptions is cli.Cli { out as "-o --out" }
 
@@ -57,11 +65,18 @@ fn sample(options: SampleOptions) -> Capture {
   made
 }
 
+fn save_redacted(file: cli.File, out: cli.File) {
+  original = load(file)
+  _ = Profile(original)  // This refuses counters that nobody could read from the copy either.
+  save(redact.without_private_names(original), out)
+}
+
 fn run(command: Command) {
   match command {
     :sample(options) => save(sample(options), options.out)
     :show(file, options) => print(Report(load(file), options.factor).annotated_plan())
     :estimates(file, options) => print(Report(load(file), options.factor).bad_estimates())
+    :redact(file, options) => save_redacted(file, options.out)
   }
 }
 

@@ -39,10 +39,11 @@ test "a wrong option is refused, and nothing is written" with scenarios {
   })
 }
 
-test "sample doesn't overwrite a file" with scenarios {
+test "no command overwrites a file" with scenarios {
+  command = each("sample", "redact whole", "redact partial")
   with_tool(() => {
     before = contents("partial")
-    expect run_command("sample -o partial") == refusal(3, "\"partial\": it already exists")
+    expect run_command("{command} -o partial") == refusal(3, "\"partial\": it already exists")
     expect contents("partial") == before
   })
 }
@@ -50,6 +51,8 @@ test "sample doesn't overwrite a file" with scenarios {
 table Concurrent | arguments: Str {
   sample_new     | "sample -o new"
   sample_old     | "sample -o new --revision 1"
+  redact         | "redact whole -o new"
+  show           | "show new"
 }
 
 test "two commands at once act as if one ran after the other" (
@@ -159,8 +162,36 @@ test "estimates says which findings a missing worker could change" with scenario
   })
 }
 
+const stand_ins: List<(Text, Text)> = [
+  ("customers", "table_0"),
+  ("country", "column_1"),
+  ("NZ", "value_2"),
+  ("city", "column_3"),
+  ("Wellington", "value_4"),
+  ("local_orders", "subplan_7"),
+  ("orders", "table_5"),
+  ("by_customer", "index_6"),
+  ("price", "column_9"),
+  ("refunds", "table_10"),
+  ("order_id", "column_11"),
+  ("fraud_score", "function_12"),
+]
+
+test "a redacted copy has no private name, and shows the same plan and figures" with scenarios {
+  with_tool(() => {
+    expect run_command("redact partial -o safe") == CommandResult {}
+    var expected: Text = partial_plan
+    for (private, stand_in) in stand_ins {
+      expect contents("partial").contains(private) and not contents("safe").contains(private)
+      expected = expected.replace(private, stand_in)
+    }
+
+    expect run_command("show safe") == CommandResult { stdout: expected }
+  })
+}
+
 test "a file that can't be read or understood is refused" with scenarios {
-  command = each("show", "estimates")
+  command = each("show", "estimates", "redact -o new")
   with_tool(() => {
     write_file("text", "hello")
     write_file("cut", contents("whole")[..20])
@@ -175,6 +206,7 @@ test "a file that can't be read or understood is refused" with scenarios {
     expect run_command("{command} cut") == refusal(1, "section at byte 11: it's cut short")
     expect run_command("{command} mislabeled") == refusal(1, "a running total goes down")
     expect run_command("{command} absent") == refusal(3, "\"absent\": no such file or folder")
+    expect read_file_bytes("new") is none
   })
 }
 

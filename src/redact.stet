@@ -1,0 +1,23 @@
+// Replaces private names. Steps refer to a name by its place in the pool, so replacing it there
+// changes every use of it alike.
+import ./capture { Capture }
+import ./names { Kind, Name }
+import ./plan { NameId }
+
+// This is never given the real text, so nothing of that text can be worked out from the result.
+fn stand_in(kind: Kind, id: NameId) -> Name { Name { kind, text: "{kind.name}_{id}" } }
+
+pub fn without_private_names(take original: Capture) -> Capture {
+  claim identical(result, Capture { ..old original, names: result.names })
+  claim result.names.size == (old original).names.size
+  claim every id, name in (old original).names {
+    result.names[id] == if name.kind is :builtin { name } else { stand_in(name.kind, id) }
+  }
+
+  var pool = List<Name>()
+  for id, name in original.names {
+    pool.push(if name.kind.is_private { stand_in(name.kind, id) } else { name })
+  }
+
+  Capture { ..original, names: pool }
+}
