@@ -29,10 +29,12 @@ data ReportOptions {
 }
 
 data SampleOptions {
-  out: cli.File,                   // the new file to write
-  revision: Int = 2,               // 1 stores running totals, and 2 stores increments
+  out: cli.File,  // the new file to write
+  revision: Int = 2,  // 1 stores running totals, and 2 stores increments
   without_worker: List<WorkerId>,  // leave out this worker's section
-}
+  joins: Size?,  // make a random plan with this many joins, in place of the usual one
+  seed: Int?,  // choose another random plan
+} where seed is none or joins is not none, "--seed needs --joins"
 
 data RedactOptions {
   out: cli.File,  // the new file to write
@@ -54,7 +56,11 @@ fn print(text: Str) { io.with_stdout(add => add(text)) }
 fn sample(options: SampleOptions) -> Capture {
   revision = Revision.numbered(options.revision)
     else fail BadUsage { message: "--revision must be 1 or 2" }
-  var made = samples.refunds(revision)
+  var made = match options.joins {
+    some(joins) => samples.random_joins(revision, joins, options.seed else 0)
+    none => samples.refunds(revision)
+  }
+
   for worker in options.without_worker {
     if not made.sections.has(worker) {
       fail BadUsage { message: "the sample has no worker {worker}" }

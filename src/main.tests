@@ -29,9 +29,21 @@ test "sample writes the revision and the workers that were asked for" with scena
   })
 }
 
+test "a seed chooses a random sample" with scenarios {
+  with_tool(() => {
+    for (name, seed) in [("a", 1), ("b", 1), ("c", 2)] {
+      expect run_command("sample -o {name} --joins 5 --seed {seed}") == CommandResult {}
+    }
+
+    expect contents("a") == contents("b") and contents("a") != contents("c")
+    expect wire.decode(contents("a")).plan.steps.count(step => step.operator is :hash_join) == 5
+  })
+}
+
 test "a wrong option is refused, and nothing is written" with scenarios {
   with_tool(() => {
     expect run_command("sample -o new --revision 3") == refusal(2, "--revision must be 1 or 2")
+    expect run_command("sample -o new --seed 3") == refusal(2, "--seed needs --joins (see --help)")
     expect run_command("sample -o new --without-worker 4")
       == refusal(2, "the sample has no worker 4")
     expect read_file_bytes("new") is none

@@ -1,4 +1,5 @@
 // Makes captures to try the tool on.
+import random
 import ./capture { Capture, Section }
 import ./counters { Count, Counters, Revision }
 import ./names { Kind, Name }
@@ -100,4 +101,55 @@ pub fn refunds(revision: Revision) -> Capture {
   larger = query.add(:nested_loop, [average, matched], [(:column, "price")], 80, [run(0, 130, 900)])
   _ = query.add(:sort, [larger], [(:function, "fraud_score")], 80, [run(0, 130, 2400)])
   query.finish()
+}
+
+// Joins tables one after another on four workers. About one join in four reuses an earlier scan,
+// and about one scan in four has a bad estimate, which the joins above it inherit.
+pub fn random_joins(revision: Revision, joins: Size, seed: Int) -> Capture {
+  var query = Builder { revision }, rng = random.new(seed)
+  var top = query.add_scan(edit rng)
+  var scans: List<Source> = [top]
+  for _ in 0..joins {
+    var other = rng.choice(scans) else panic("the first scan is always there")
+    if rng.chance(0.75) {
+      other = query.add_scan(edit rng)
+      scans.push(other)
+    }
+
+    is_skewed = top.is_skewed or other.is_skewed
+    top = query.add_random(
+      :hash_join,
+      [top.id, other.id],
+      (:column, "account_id"),
+      is_skewed,
+      edit rng,
+    )
+  }
+
+  query.finish()
+}
+
+data Source { id: StepId, is_skewed: Bool }
+
+fn Builder.add_scan(edit self, edit rng: random.Rng) -> Source {
+  is_skewed = rng.chance(0.25)
+  @add_random(:scan, [], (:table, "ledger_{@steps.size}"), is_skewed, edit rng)
+}
+
+fn Builder.add_random(
+  edit self,
+  operator: Operator,
+  inputs: [StepId],
+  word: (Kind, Str),
+  is_skewed: Bool,
+  edit rng: random.Rng,
+) -> Source {
+  estimate = 100 + rng.below(900)
+  var runs = List<Run>()
+  for worker in 0..4 {
+    rows = (estimate + rng.below(50)) * if is_skewed { 30 } else { 1 }
+    runs.push(run(worker, rows, micros: rows + rng.below(5000)))
+  }
+
+  Source { id: @add(operator, inputs, [word], estimate, runs), is_skewed }
 }
