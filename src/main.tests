@@ -1,6 +1,7 @@
 // These tests run the real main on a simulated machine.
 import server/scenarios {
-  CommandResult, check_concurrent, read_file_bytes, run_command, start_command, write_file,
+  CommandResult, check_all_or_nothing, check_concurrent, read_file_bytes, run_command,
+  start_command, write_file,
 }
 
 // The machine starts with the sample in `whole`, and with worker 2's section lost in `partial`.
@@ -228,4 +229,8 @@ test "a reader that goes away ends the tool with 141" with scenarios {
     process.close_output()
     expect process.wait_for_exit(1m) == 141
   })
+}
+
+test "whatever fails, a redacted copy is whole or absent" with scenarios {
+  with_tool(() => check_all_or_nothing("redact whole -o safe", reads: ["show safe", "show whole"]))
 }

@@ -1,4 +1,6 @@
 import codec
+import ./report { Report }
+import ./samples
 import ./worlds { World }
 
 // These bytes were put together from FORMAT.md with Python's zlib, and not by `encode`.
@@ -95,4 +97,21 @@ test "a section that doesn't belong is refused, with its place" {
   var file = known_file()
   put_section(edit file, 'H', (edit body) => body.push(2))
   expect decode(file) fails Unreadable { offset: 53, problem: :misplaced_section }
+}
+
+test "damage behind a correct checksum is refused or reported on, and never panics" (
+  changes: List<(u8, u8, u8)>,
+) {
+  sample = samples.refunds(:increments)
+  var parts: List<List<u8>> = [[], [], []]
+  put_names(edit parts[0], sample.names)
+  put_steps(edit parts[1], sample.plan.steps)
+  put_worker(edit parts[2], 0, sample.sections[0])
+  for (choice, at, byte) in changes {
+    edit damaged = parts[choice % 3]
+    damaged[Int(at) % damaged.size] = byte
+    file = Bodies { pool: parts[0], steps: parts[1], workers: [parts[2]] }.file()
+    found = Report(decode(file), 10) catch _ { return }
+    expect not found.annotated_plan().is_empty() and not found.bad_estimates().is_empty()
+  }
 }

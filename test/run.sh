@@ -22,5 +22,19 @@ expect_exit 0 "$PROGRAM" sample -o whole.qpln
 expect_exit 3 "$PROGRAM" sample -o whole.qpln
 expect_text err exists
 
+expect_exit 0 "$PROGRAM" estimates whole.qpln
+expect_text out '#7 Scan [refunds]: 41x too high'
+
+mkdir copies
+expect_exit 0 "$PROGRAM" sample -o old.qpln --revision 1 --without-worker 2
+expect_exit 0 "$PROGRAM" redact "$PWD/old.qpln" --out=copies/safe.qpln
+expect_exit 0 "$PROGRAM" show copies/safe.qpln
+expect_text out 'Time over all workers: >=1,210.200 ms'
+
+expect_exit 1 "$PROGRAM" show /dev/null
+expect_exit 2 "$PROGRAM" show whole.qpln --factor 1
+expect_exit 3 "$PROGRAM" show missing
+expect_text err 'no such file or folder'
+
 expect_exit 0 "$PROGRAM" --help
 expect_text out usage
