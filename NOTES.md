@@ -22,3 +22,16 @@
 5. A step is only named as the start of a bad estimate if nothing beneath it is badly wrong.
 6. A redacted copy gives away no private name, and has the same plan and figures as the original.
 7. A damaged capture is refused and not misread, and no file of mine is ever overwritten.
+
+## Other rules
+- A file that ends exactly between two workers' sections, or just after the plan, can't be told from
+  one whose other workers never reported, so it's read with lower bounds.
+- A step with no executions isn't judged. Its rows per execution are shown as `-`, or as `?` if a
+  missing worker may have run it.
+- Printed averages, shares and factors are rounded down.
+- `show` lists the five steps with the most time of their own. Ties go to the lower number, and steps
+  that took no time are left out.
+- A later bad estimate names one of the earliest beneath it: the one found through its first input
+  that has any.
+- A printed name is cut after 128 bytes, and its control characters are replaced.
+- The tree is indented to 40 levels. Deeper lines give their depth as a number.
