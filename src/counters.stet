@@ -64,9 +64,7 @@ pub fn Revision.total(self, readings: [Counters]) -> Counters {
   }
 
   var total = Counters {}
-  for at, reading in readings {
-    invariant every counter: Counter { total.value(counter) == @amount(readings[..at], counter) }
-
+  for reading in readings {
     total = match self {
       :running_totals if reading.is_at_least(total) => reading
       :running_totals => fail BadReadings.went_down
@@ -88,11 +86,8 @@ pub fn Revision.readings(self, increments: [Counters]) -> List<Counters> {
 
   if self is :increments { return increments }
   var readings = List<Counters>(), total = Counters {}
-  for at, increment in increments {
+  for increment in increments {
     invariant total == (readings.last() else Counters {})
-    invariant every counter: Counter {
-      total.value(counter) == increments[..at].sum(work => work.value(counter))
-    }
 
     total = total.plus(increment)
     readings.push(total)

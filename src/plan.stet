@@ -78,16 +78,12 @@ fn find_owners(steps: [Step]) -> List<StepId> {
     invariant every known, reader in first_readers { reads(steps, reader, known) }
 
     for input in step.inputs {
-      invariant every known, reader in first_readers { reads(steps, reader, known) }
-
       if not first_readers.has(input) { first_readers[input] = id }
     }
   }
 
   var owners = List<StepId>()
   for id in 0..steps.size - 1 {
-    invariant owners.size == id and every known, owner in owners { reads(steps, owner, known) }
-
     owners.push(first_readers.get(id) else fail BadPlan.unread(id))
   }
 

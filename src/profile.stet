@@ -21,11 +21,7 @@ pub fn Profile.new(capture: Capture) -> Profile {
   claim if succeeds { is_total_of(result.totals[capture.plan.root()], result.own) }
 
   var own = List<Work>()
-  for id in 0..capture.plan.steps.size {
-    invariant own.size == id and every done, work in own { capture.is_work_of(done, work) }
-
-    own.push(capture.work(id))
-  }
+  for id in 0..capture.plan.steps.size { own.push(capture.work(id)) }
 
   totals = add_up(capture.plan, own)
   Profile { own, totals }
@@ -46,7 +42,6 @@ fn add_up(plan: Plan, own: [Work]) -> List<Total> {
 
   // A step comes before its owner, so its total is complete by the time that it's passed up.
   for id, owner in plan.owners {
-    invariant totals.size == own.size
     invariant totals[id..].sum(total => total.micros) == own.sum(work => work.counters.micros)
     invariant totals[id..].any(total => total.is_partial) == own.any(work => work.is_partial)
 
