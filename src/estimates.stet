@@ -59,6 +59,11 @@ pub fn find(plan: Plan, own: [Work], factor: Factor) -> List<Finding> {
     (result[id].follows is none) == every input in step.inputs { result[input].is_clean() }
   }
 
+  claim every id, step in plan.steps {
+    result[id].is_earliest()
+      == (result[id].miss is not none and every input in step.inputs { result[input].is_clean() })
+  }
+
   var findings = List<Finding>()
   for id, step in plan.steps {
     findings.push(Finding {
