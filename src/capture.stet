@@ -73,6 +73,11 @@ pub proof fn lost_sections_give_lower_bounds(
 }
 
 pub fn Capture.missing_workers(self) -> List<WorkerId> {
+  claim every worker: WorkerId {
+    result.has(worker)
+      == (not @sections.has(worker) and @plan.steps.any(step => step.workers.has(worker)))
+  }
+
   @plan.workers().filter(worker => not @sections.has(worker))
 }
 

@@ -45,13 +45,40 @@ pub type Plan { pub readonly steps: List<Step>, pub readonly owners: List<StepId
   claim every id, step in @steps {
     every input in step.inputs { input < id }
   }
-  claim every id, owner in @owners { id < owner and reads(@steps, owner, id) }
+  claim every id, owner in @owners { id < owner and is_first_reader(@steps, owner, id) }
 
-spec fn reads(steps: [Step], reader: Int, input: Int) -> Bool {
+  // A worker that was listed twice would have its work counted twice.
+  claim every step in @steps { step.has_rising_workers() }
+
+pub spec fn reads(steps: [Step], reader: Int, input: Int) -> Bool {
   0 <= reader < steps.size and steps[reader].inputs.any(id => id == input)
 }
 
+spec fn is_first_reader(steps: [Step], reader: Int, input: Int) -> Bool {
+  reads(steps, reader, input) and every other in 0..reader { not reads(steps, other, input) }
+}
+
+spec fn Step.has_rising_workers(self) -> Bool {
+  @workers.size > 0 and every later in 0..@workers.size {
+    every earlier in 0..later { @workers[earlier] < @workers[later] }
+  }
+}
+
+// What FORMAT.md asks of a list of steps.
+spec fn is_valid(steps: [Step]) -> Bool {
+  steps.size > 0
+    and (every id, step in steps {
+      step.has_rising_workers() and step.inputs.all(input => input < id)
+    })
+    and every id in 0..steps.size - 1 {
+      any reader in 0..steps.size { reads(steps, reader, id) }
+    }
+}
+
 pub fn Plan.new(take steps: List<Step>) -> Plan {
+  claim succeeds == is_valid(old steps)
+  claim if succeeds { result.steps == old steps }
+
   if steps.is_empty() { fail BadPlan.empty }
   for id, step in steps {
     if step.inputs.any(input => input >= id) { fail BadPlan.late_input(id) }
@@ -70,12 +97,21 @@ fn find_owners(steps: [Step]) -> List<StepId> {
   require steps.size > 0
   claim if succeeds { result.size == steps.size - 1 }
   claim if succeeds {
-    every id, owner in result { reads(steps, owner, id) }
+    every id, owner in result { is_first_reader(steps, owner, id) }
+  }
+
+  claim if fails {
+    any id in 0..steps.size - 1 {
+      every reader in 0..steps.size { not reads(steps, reader, id) }
+    }
   }
 
   var first_readers = Map<StepId, StepId>()
   for id, step in steps {
-    invariant every known, reader in first_readers { reads(steps, reader, known) }
+    invariant every known, reader in first_readers { is_first_reader(steps, reader, known) }
+    invariant every reader in 0..id {
+      every input in steps[reader].inputs { first_readers.has(input) }
+    }
 
     for input in step.inputs {
       if not first_readers.has(input) { first_readers[input] = id }
@@ -94,6 +130,11 @@ pub fn Plan.root(self) -> StepId { @owners.size }
 
 // Says how many times each step is named as an input. A step is shared if that's more than once.
 pub fn Plan.use_counts(self) -> List<Int> {
+  claim result.size == @steps.size
+  claim every id, uses in result {
+    uses == @steps.sum(step => step.inputs.count(input => input == id))
+  }
+
   var counts = List.filled(@steps.size, 0)
   for step in @steps {
     for input in step.inputs { counts[input] += 1 }
@@ -104,12 +145,25 @@ pub fn Plan.use_counts(self) -> List<Int> {
 
 // Every worker that was given a step, in rising order.
 pub fn Plan.workers(self) -> List<WorkerId> {
+  claim every worker: WorkerId {
+    result.has(worker) == @steps.any(step => step.workers.has(worker))
+  }
+
   var workers = Set<WorkerId>()
-  for step in @steps { workers.extend(step.workers) }
+  for at, step in @steps {
+    invariant every worker: WorkerId {
+      workers.has(worker) == @steps[..at].any(done => done.workers.has(worker))
+    }
+
+    workers.extend(step.workers)
+  }
+
   workers.keys().sorted()
 }
 
 pub fn Plan.gives(self, id: StepId, worker: WorkerId) -> Bool {
+  claim result == (id < @steps.size and @steps[id].workers.has(worker))
+
   step = @steps.get(id) else return false
   step.workers.get(step.workers.partition_point(other => other < worker)) == worker
 }
