@@ -10,6 +10,32 @@ test "each step is written out once, and each other use is a reference" (world: 
   }
 }
 
+fn reading(inputs: [StepId]) -> Step { Step { operator: :append, estimate: 1, inputs } }
+
+fn drawing(graph: Plan) -> List<Text> {
+  lines(graph).map(line => "{line.branch}{line.id}" + if line.is_reference { " again" } else { "" })
+}
+
+test "a shared step is written out under its owner, even if another reader is printed first" {
+  expect drawing(Plan([reading([]), reading([0]), reading([0]), reading([2, 1])])) == [
+    "3",
+    "├─ 2",
+    "│  └─ 0 again",
+    "└─ 1",
+    "   └─ 0",
+  ]
+}
+
+test "a step that's read by its parent and its grandparent is written out under the parent" {
+  expect drawing(Plan([reading([]), reading([0, 0]), reading([0, 1])])) == [
+    "2",
+    "├─ 0 again",
+    "└─ 1",
+    "   ├─ 0",
+    "   └─ 0 again",
+  ]
+}
+
 test "a deep plan stops moving to the right" {
   chain = List.filled_by(43, id => Step {
     operator: :sort,
@@ -19,5 +45,6 @@ test "a deep plan stops moving to the right" {
 
   drawn = lines(Plan(chain))
   expect drawn[40].branch == "   ".repeat(39) + "└─ "
+  expect drawn[41].branch == "   ".repeat(39) + "└─ (depth 41) "
   expect drawn[42].branch == "   ".repeat(39) + "└─ (depth 42) "
 }
