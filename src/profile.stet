@@ -19,6 +19,7 @@ pub fn Profile.new(capture: Capture) -> Profile {
 
   // The query's total has each step's time exactly once, however many steps read it.
   claim if succeeds { is_total_of(result.totals[capture.plan.root()], result.own) }
+  claim if succeeds { adds_up(capture.plan, result.own, result.totals) }
 
   var own = List<Work>()
   for id in 0..capture.plan.steps.size { own.push(capture.work(id)) }
@@ -32,11 +33,37 @@ pub spec fn is_total_of(total: Total, own: [Work]) -> Bool {
     and total.is_partial == own.any(work => work.is_partial)
 }
 
+// Each step's total is its own time and the totals of the steps that it owns, and is partial if any
+// of those is.
+pub spec fn adds_up(plan: Plan, own: [Work], totals: [Total]) -> Bool {
+  own.size == totals.size == plan.steps.size and every top, total in totals {
+    total.micros == own[top].counters.micros + owned_micros(plan, totals, top, plan.owners.size)
+      and total.is_partial
+        == (own[top].is_partial or owns_partial(plan, totals, top, plan.owners.size))
+  }
+}
+
+// These two look at the steps before `end` that `top` owns.
+spec fn owned_micros(plan: Plan, totals: [Total], top: Int, end: Int) -> Int {
+  require 0 <= end <= plan.owners.size < totals.size
+
+  range_list(0, end).sum(id => if plan.owners[id] == top { totals[id].micros } else { 0 })
+}
+
+spec fn owns_partial(plan: Plan, totals: [Total], top: Int, end: Int) -> Bool {
+  require 0 <= end <= plan.owners.size < totals.size
+
+  any id in 0..end { plan.owners[id] == top and totals[id].is_partial }
+}
+
 fn add_up(plan: Plan, own: [Work]) -> List<Total> {
   require own.size == plan.steps.size
   claim if succeeds {
     result.size == own.size and is_total_of(result[plan.root()], own)
   }
+
+  claim if succeeds { adds_up(plan, own, result) }
+  claim fails == (own.sum(work => work.counters.micros) > Int.max_value())
 
   var totals = own.map(work => Total { micros: work.counters.micros, is_partial: work.is_partial })
 
@@ -44,6 +71,13 @@ fn add_up(plan: Plan, own: [Work]) -> List<Total> {
   for id, owner in plan.owners {
     invariant totals[id..].sum(total => total.micros) == own.sum(work => work.counters.micros)
     invariant totals[id..].any(total => total.is_partial) == own.any(work => work.is_partial)
+    invariant every top, total in totals {
+      total.micros == own[top].counters.micros + owned_micros(plan, totals, top, id)
+    }
+
+    invariant every top, total in totals {
+      total.is_partial == (own[top].is_partial or owns_partial(plan, totals, top, id))
+    }
 
     totals[owner] = Total {
       micros: counters.add(totals[owner].micros, totals[id].micros),
