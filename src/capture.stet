@@ -52,23 +52,42 @@ pub fn Capture.work(self, id: StepId) -> Work {
   Work { counters: total, is_partial: workers.any(worker => not @sections.has(worker)) }
 }
 
-// If `seen` is `whole` with any of its sections lost, none of its counters is above the true one,
-// and those that aren't marked as partial are the true ones.
+// This capture is `whole` with any of its sections lost.
+pub spec fn Capture.is_left_of(self, whole: Capture) -> Bool {
+  @revision == whole.revision
+    and @plan.steps == whole.plan.steps
+    and every worker, section in @sections {
+      whole.sections.get(worker) is some(original) and identical(section, original)
+    }
+}
+
+// No counter is above the true one, and if the work isn't marked as partial, it's the true work.
+pub spec fn Work.bounds(self, truth: Work) -> Bool {
+  (@is_partial or self == truth)
+    and every counter: Counter { @counters.value(counter) <= truth.counters.value(counter) }
+}
+
 pub proof fn lost_sections_give_lower_bounds(
   whole: Capture,
   seen: Capture,
   id: StepId,
-  counter: Counter,
+  truth: Work,
+  found: Work,
 ) {
-  require seen.revision == whole.revision and seen.plan.steps == whole.plan.steps
-  require id < whole.plan.steps.size
-  require every worker, section in seen.sections {
-    whole.sections.get(worker) is some(original) and identical(section, original)
+  require seen.is_left_of(whole), whole.is_work_of(id, truth), seen.is_work_of(id, found)
+  claim found.bounds(truth)
+
+  prove every counter: Counter {
+    found.counters.value(counter) <= truth.counters.value(counter)
   }
 
-  claim if seen.work(id) returns found and whole.work(id) returns truth {
-    found.counters.value(counter) <= truth.counters.value(counter)
-      and (found.is_partial or found.counters.value(counter) == truth.counters.value(counter))
+  prove if not found.is_partial { found.counters.value(:rows) == truth.counters.value(:rows) }
+  prove if not found.is_partial {
+    found.counters.value(:executions) == truth.counters.value(:executions)
+  }
+
+  prove if not found.is_partial {
+    found.counters.value(:micros) == truth.counters.value(:micros)
   }
 }
 

@@ -1,7 +1,7 @@
 // Where the time went: each step's own work, and its total with the steps that it owns.
-import ./capture { Capture, Work }
+import ./capture { Capture, Work, lost_sections_give_lower_bounds }
 import ./counters { Count }
-import ./plan { Plan }
+import ./plan { Plan, same_steps_have_same_owners }
 
 pub data Total { micros: Count, is_partial: Bool }
 
@@ -86,4 +86,44 @@ fn add_up(plan: Plan, own: [Work]) -> List<Total> {
   }
 
   totals
+}
+
+// The time isn't above the true one, and if it isn't marked as partial, it's the true total.
+pub spec fn Total.bounds(self, truth: Total) -> Bool {
+  @micros <= truth.micros and (@is_partial or self == truth)
+}
+
+// However many sections are lost, every step's counters and its total are bounds on the true ones.
+pub proof fn lost_sections_bound_the_profile(whole: Capture, seen: Capture) {
+  require seen.is_left_of(whole)
+  claim if Profile(seen) returns found and Profile(whole) returns truth {
+    every id in 0..whole.plan.steps.size {
+      found.own[id].bounds(truth.own[id]) and found.totals[id].bounds(truth.totals[id])
+    }
+  }
+
+  if Profile(seen) returns found and Profile(whole) returns truth {
+    prove every id in 0..whole.plan.steps.size { found.own[id].bounds(truth.own[id]) } by {
+      lost_sections_give_lower_bounds(whole, seen, id, truth.own[id], found.own[id])
+    }
+
+    same_steps_have_same_owners(seen.plan, whole.plan)
+    totals_keep_bounds(whole.plan, truth, found, whole.plan.steps.size)
+  }
+}
+
+proof fn totals_keep_bounds(graph: Plan, truth: Profile, found: Profile, end: Int) {
+  require adds_up(graph, truth.own, truth.totals), adds_up(graph, found.own, found.totals)
+  require every id, work in found.own { work.bounds(truth.own[id]) }
+  require 0 <= end <= graph.steps.size
+  claim every id in 0..end { found.totals[id].bounds(truth.totals[id]) }
+
+  if end > 0 {
+    top = end - 1
+    totals_keep_bounds(graph, truth, found, top)
+    prove found.own[top].counters.value(:micros) <= truth.own[top].counters.value(:micros)
+    prove owned_micros(graph, found.totals, top, graph.owners.size)
+      <= owned_micros(graph, truth.totals, top, graph.owners.size)
+    prove found.totals[top].bounds(truth.totals[top])
+  }
 }
