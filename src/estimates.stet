@@ -1,7 +1,8 @@
 // Which row estimates are badly wrong, and where the mistakes began.
-import ./capture { Work }
+import ./capture { Capture, Work }
 import ./counters { Count, Counters }
-import ./plan { Plan, Step, StepId }
+import ./plan { Plan, Step, StepId, same_steps_have_same_owners }
+import ./profile { Profile, lost_sections_bound_the_profile }
 
 // How many times too low or too high an estimate has to be, to count as badly wrong.
 pub type Factor = Int where it >= 2
@@ -16,6 +17,12 @@ pub fn judge(estimate: Count, actual: Counters, factor: Factor) -> Miss? {
   spec delivered = max(actual.rows, actual.executions)
   claim (result?.direction == :low) == (actual.executions > 0 and delivered >= factor * promised)
   claim (result?.direction == :high) == (actual.executions > 0 and promised >= factor * delivered)
+  claim if result is some(miss) {
+    match miss.direction {
+      :low => miss.times == delivered / promised
+      :high => miss.times == promised / delivered
+    }
+  }
 
   // An estimate that's right for each execution is never blamed, however often the step runs.
   claim if actual.rows == estimate * actual.executions { result is none }
@@ -64,6 +71,30 @@ pub fn find(plan: Plan, own: [Work], factor: Factor) -> List<Finding> {
       == (result[id].miss is not none and every input in step.inputs { result[input].is_clean() })
   }
 
+  // The step that a later miss is said to follow is an earliest one, and really is beneath it.
+  claim every id, finding in result {
+    if finding.follows is some(first) {
+      first < id and plan.has_beneath(id, first) and result[first].is_earliest()
+    }
+  }
+
+  // It's found through the first input that has any.
+  claim every id, step in plan.steps {
+    every at, input in step.inputs {
+      if not result[input].is_clean()
+          and every before in 0..at { result[step.inputs[before]].is_clean() } {
+        result[id].follows == (result[input].follows else input)
+      }
+    }
+  }
+
+  // So a finding is unconfirmed exactly when a worker is missing at its step, or at any depth
+  // beneath.
+  claim every id, step in plan.steps {
+    result[id].is_unconfirmed
+      == (own[id].is_partial or any input in step.inputs { result[input].is_unconfirmed })
+  }
+
   var findings = List<Finding>()
   for id, step in plan.steps {
     findings.push(Finding {
@@ -86,4 +117,31 @@ fn earliest_beneath(step: Step, findings: [Finding]) -> StepId? {
   }
 
   none
+}
+
+// A finding that isn't marked as unconfirmed is the one that the lost sections would have given
+// too.
+pub proof fn confirmed_findings_stand(whole: Capture, seen: Capture, factor: Factor) {
+  require seen.is_left_of(whole)
+  claim if Profile(seen) returns partial and Profile(whole) returns full {
+    every id, finding in find(seen.plan, partial.own, factor) {
+      finding.is_unconfirmed or finding == find(whole.plan, full.own, factor)[id]
+    }
+  }
+
+  if Profile(seen) returns partial and Profile(whole) returns full {
+    lost_sections_bound_the_profile(whole, seen)
+    same_steps_have_same_owners(seen.plan, whole.plan)
+    stand_up_to(whole.plan, full.own, partial.own, factor, whole.plan.steps.size)
+  }
+}
+
+proof fn stand_up_to(plan: Plan, truth: [Work], seen: [Work], factor: Factor, end: Int) {
+  require plan.steps.size == truth.size == seen.size, 0 <= end <= plan.steps.size
+  require every id, work in seen { work.is_partial or work == truth[id] }
+  claim if find(plan, seen, factor) returns found and find(plan, truth, factor) returns right {
+    every id in 0..end { found[id].is_unconfirmed or found[id] == right[id] }
+  }
+
+  if end > 0 { stand_up_to(plan, truth, seen, factor, end - 1) }
 }

@@ -54,6 +54,14 @@ pub spec fn reads(steps: [Step], reader: Int, input: Int) -> Bool {
   0 <= reader < steps.size and steps[reader].inputs.any(id => id == input)
 }
 
+// `top` reads `id`, or reads a step that has it beneath.
+pub spec fn Plan.has_beneath(self, top: Int, id: Int) -> Bool {
+  decreases top
+
+  0 <= top < @steps.size
+    and any input in @steps[top].inputs { input == id or @has_beneath(input, id) }
+}
+
 spec fn is_first_reader(steps: [Step], reader: Int, input: Int) -> Bool {
   reads(steps, reader, input) and every other in 0..reader { not reads(steps, other, input) }
 }
