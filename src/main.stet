@@ -78,6 +78,13 @@ fn save_redacted(file: cli.File, out: cli.File) {
 }
 
 fn run(command: Command) {
+  // All that `redact` ever saves is the redacted form of the capture that it read.
+  claim before io.save_new(_, bytes) {
+    command is :sample(_) or any load(_) returned original {
+      bytes == wire.encode(redact.without_private_names(original))
+    }
+  }
+
   match command {
     :sample(options) => save(sample(options), options.out)
     :show(file, options) => print(Report(load(file), options.factor).annotated_plan())

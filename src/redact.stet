@@ -5,7 +5,17 @@ import ./names { Kind, Name }
 import ./plan { NameId }
 
 // This is never given the real text, so nothing of that text can be worked out from the result.
-fn stand_in(kind: Kind, id: NameId) -> Name { Name { kind, text: "{kind.name}_{id}" } }
+fn stand_in(kind: Kind, id: NameId) -> Name {
+  claim result.kind == kind
+
+  Name { kind, text: "{kind.name}_{id}" }
+}
+
+proof fn stand_ins_differ(kind: Kind, a: NameId, b: NameId) {
+  claim a == b or stand_in(kind, a) != stand_in(kind, b)
+
+  distinct_ints_print_differently(a, b)
+}
 
 pub fn without_private_names(take original: Capture) -> Capture {
   claim identical(result, Capture { ..old original, names: result.names })
@@ -14,9 +24,22 @@ pub fn without_private_names(take original: Capture) -> Capture {
     result.names[id] == if name.kind is :builtin { name } else { stand_in(name.kind, id) }
   }
 
+  // Names that were different stay different, so the copy still tells them apart.
+  claim every id, name in (old original).names {
+    every other in 0..id {
+      name == (old original).names[other] or result.names[id] != result.names[other]
+    }
+  }
+
   var pool = List<Name>()
   for id, name in original.names {
     pool.push(if name.kind.is_private { stand_in(name.kind, id) } else { name })
+  }
+
+  prove every id, name in original.names {
+    every other in 0..id { stand_in(name.kind, id) != stand_in(name.kind, other) }
+  } by {
+    stand_ins_differ(name.kind, id, other)
   }
 
   Capture { ..original, names: pool }
