@@ -33,8 +33,22 @@ pub spec fn Capture.is_work_of(self, id: StepId, work: Work) -> Bool {
     }
 }
 
+// Each worker's readings of the step are ones that the revision allows, and their sums fit.
+pub spec fn Capture.can_combine(self, id: StepId) -> Bool {
+  step = @plan.steps.get(id) else return false
+  (every worker in step.workers {
+    if @sections.get(worker) is some(section) and section.readings.get(id) is some(readings) {
+      @revision.allows(readings)
+    }
+  })
+    and every counter: Counter {
+      step.workers.sum(worker => @recorded(worker, id, counter)) <= Int.max_value()
+    }
+}
+
 pub fn Capture.work(self, id: StepId) -> Work {
   require id < @plan.steps.size
+  claim succeeds == @can_combine(id)
   claim if succeeds { @is_work_of(id, result) }
 
   workers = @plan.steps[id].workers

@@ -37,6 +37,16 @@ pub fn add(a: Count, b: Count) -> Count {
 }
 
 pub fn Counters.plus(self, other: Counters) -> Counters {
+  claim fails == any counter: Counter { @value(counter) + other.value(counter) > Int.max_value() }
+  claim if succeeds {
+    every counter: Counter {
+      result.value(counter) == @value(counter) + other.value(counter)
+    }
+  }
+
+  prove @value(:rows) + other.value(:rows) == @rows + other.rows
+  prove @value(:executions) + other.value(:executions) == @executions + other.executions
+  prove @value(:micros) + other.value(:micros) == @micros + other.micros
   Counters {
     rows: add(@rows, other.rows),
     executions: add(@executions, other.executions),
@@ -45,6 +55,11 @@ pub fn Counters.plus(self, other: Counters) -> Counters {
 }
 
 fn Counters.is_at_least(self, other: Counters) -> Bool {
+  claim result == every counter: Counter { @value(counter) >= other.value(counter) }
+
+  prove @value(:rows) - other.value(:rows) == @rows - other.rows
+  prove @value(:executions) - other.value(:executions) == @executions - other.executions
+  prove @value(:micros) - other.value(:micros) == @micros - other.micros
   @rows >= other.rows and @executions >= other.executions and @micros >= other.micros
 }
 
@@ -58,13 +73,29 @@ pub spec fn Revision.amount(self, readings: [Counters], counter: Counter) -> Int
   }
 }
 
+// What FORMAT.md asks of a worker's readings of one step.
+pub spec fn Revision.allows(self, readings: [Counters]) -> Bool {
+  every counter: Counter {
+    match self {
+      :running_totals => every at in 1..readings.size {
+        readings[at - 1].value(counter) <= readings[at].value(counter)
+      }
+      :increments => @amount(readings, counter) <= Int.max_value()
+    }
+  }
+}
+
 pub fn Revision.total(self, readings: [Counters]) -> Counters {
+  claim succeeds == @allows(readings)
   claim if succeeds {
     every counter: Counter { result.value(counter) == @amount(readings, counter) }
   }
 
   var total = Counters {}
-  for reading in readings {
+  for at, reading in readings {
+    invariant every counter: Counter { total.value(counter) == @amount(readings[..at], counter) }
+    invariant @allows(readings[..at])
+
     total = match self {
       :running_totals if reading.is_at_least(total) => reading
       :running_totals => fail BadReadings.went_down

@@ -9,6 +9,12 @@ pub data Total { micros: Count, is_partial: Bool }
 pub data Profile { own: List<Work>, totals: List<Total> }
 
 pub fn Profile.new(capture: Capture) -> Profile {
+  // Counters are refused only for the reasons that FORMAT.md gives.
+  claim succeeds
+    == ((every id in 0..capture.plan.steps.size { capture.can_combine(id) })
+      and range_list(0, capture.plan.steps.size).sum(id => recorded_micros(capture, id))
+        <= Int.max_value())
+
   claim if succeeds {
     result.own.size == result.totals.size == capture.plan.steps.size
   }
@@ -24,8 +30,19 @@ pub fn Profile.new(capture: Capture) -> Profile {
   var own = List<Work>()
   for id in 0..capture.plan.steps.size { own.push(capture.work(id)) }
 
+  prove every id, work in own { work.counters.value(:micros) == recorded_micros(capture, id) }
+  prove every end in 0..=own.size {
+    own[..end].sum(work => work.counters.micros)
+      == range_list(0, end).sum(id => recorded_micros(capture, id))
+  }
+
   totals = add_up(capture.plan, own)
   Profile { own, totals }
+}
+
+spec fn recorded_micros(capture: Capture, id: Int) -> Int {
+  if id < 0 or id >= capture.plan.steps.size { return 0 }
+  capture.plan.steps[id].workers.sum(worker => capture.recorded(worker, id, :micros))
 }
 
 pub spec fn is_total_of(total: Total, own: [Work]) -> Bool {
