@@ -51,7 +51,22 @@ pub fn Unreadable.message(self) -> Text {
   "section at byte {@offset}: {reason}"
 }
 
+// Every name that a step uses is in the pool, and every reading is of a step that its worker was
+// given. Any other reading would be left out of the figures without a word.
+spec fn is_consistent(capture: Capture) -> Bool {
+  (every step in capture.plan.steps { step.names.all(id => id < capture.names.size) })
+    and every worker, section in capture.sections { is_given(section, worker, capture.plan) }
+}
+
+spec fn is_given(section: Section, worker: WorkerId, graph: Plan) -> Bool {
+  every id, _ in section.readings {
+    id < graph.steps.size and graph.steps[id].workers.has(worker)
+  }
+}
+
 pub fn decode(file: [u8]) -> Capture fails Unreadable {
+  claim if succeeds { is_consistent(result) }
+
   if not file.starts_with(magic) { fail Unreadable { offset: 0, problem: :not_a_capture } }
   var reader = Reader { file, start: 0, end: magic.size }
   reader.capture() catch failure {
@@ -133,6 +148,10 @@ fn read_names(edit body: Cursor) -> List<Name> {
 }
 
 fn read_steps(edit body: Cursor, name_count: Size) -> List<Step> {
+  claim if succeeds {
+    every step in result { step.names.all(id => id < name_count) }
+  }
+
   var steps = List<Step>()
   for _ in 0..body.varint_size() {
     code = read_number(edit body)
@@ -150,6 +169,8 @@ fn read_steps(edit body: Cursor, name_count: Size) -> List<Step> {
 }
 
 fn read_worker(edit body: Cursor, worker: WorkerId, graph: Plan) -> Section {
+  claim if succeeds { is_given(result, worker, graph) }
+
   var section = Section {}
   for _ in 0..body.varint_size() {
     id = body.varint_size()

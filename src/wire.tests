@@ -1,4 +1,5 @@
 import codec
+import ./redact
 import ./report { Report }
 import ./samples
 import ./worlds { World }
@@ -83,6 +84,7 @@ test "each mistake inside a section is named" {
   expect Bodies { pool: [1, 1, 1, 0xff] }.problem() == :bad_name
   expect Bodies { pool: [2, 1, 1, 't', 1, 1, 't'] }.problem() == :repeated_name
   expect Bodies { pool: [0] }.problem() == :unknown_name(0)
+  expect Bodies { pool: [2, 1, 1, 't', 3, 1, 't'] }.problem() is none
   expect Bodies { steps: [0xff, 0xff, 0xff, 0xff, 0x7f] }.problem() == :cut_short
   expect Bodies { steps: [1, 13, 5, 0, 0, 1, 0] }.problem() == :unknown_operator(13)
   expect Bodies { steps: [1, 1, 5, 0, 1, 0, 1, 0] }.problem() == :bad_plan(:late_input(0))
@@ -91,6 +93,59 @@ test "each mistake inside a section is named" {
   expect Bodies { workers: [[0, 2, 0, 0, 0, 0]] }.problem() == :unexpected_step(0)
   expect Bodies { workers: [[0, 1, 1, 0]] }.problem() == :unexpected_step(1)
   expect Bodies { workers: [[0, 1, 2, 0]] }.problem() == :unexpected_step(2)
+}
+
+// A round trip can't see two codes that were swapped, so these are the ones in FORMAT.md.
+test "each kind of name has its code, and only code 0 survives redaction" {
+  kinds = ["builtin", "table", "index", "column", "value", "function", "subplan"]
+  code = each(0..kinds.size)
+  found = decode(Bodies { pool: [1, u8(code), 6] + copy "secret".bytes }.file())
+  expect found.names[0].kind.name == kinds[code]
+  expect encode(redact.without_private_names(found)).contains("secret") == (code == 0)
+}
+
+test "each operator has its code" {
+  titles = List.filled_by(12, at => {
+    found = decode(Bodies { steps: [1, u8(at + 1), 5, 0, 0, 1, 0] }.file())
+    found.plan.steps[0].operator.title.lower_ascii()
+  })
+
+  expect titles.join(", ")
+    == "scan, index scan, filter, hash join, merge join, nested loop, "
+      + "aggregate, sort, limit, materialize, append, gather"
+}
+
+test "the largest number is read exactly, and a larger one never wraps around" {
+  largest = List.filled(8, u8(0xff)) + [0x7f]
+  found = decode(Bodies { workers: [[0, 1, 0, 1] + largest + [1, 9]] }.file())
+  expect found.work(0).counters.rows == Int.max_value()
+
+  // These are 2^63, 2^64 and 2^70, whose low bits are all zero.
+  huge = List.filled(9, u8(0x80)) + each(List<u8>() + [1], [2], [0x80, 1])
+  expect Bodies { workers: [[0, 1, 0, 1] + huge + [1, 9]] }.problem() == :huge_number
+  expect Bodies { workers: [huge + [0]] }.problem() == :huge_number
+}
+
+fn reason(problem: Problem) -> Text {
+  Unreadable { offset: 4, problem }.message().trim_prefix("section at byte 4: ")
+}
+
+test reason {
+  :unknown_revision(3)       => "revision 3 of the format isn't supported"
+  :bad_checksum              => "its checksum doesn't match"
+  :misplaced_section         => "it isn't the kind that belongs here"
+  :extra_bytes               => "it has bytes left over"
+  :huge_number               => "a number is too large"
+  :bad_name                  => "a name isn't UTF-8, or is of an unknown kind"
+  :repeated_name             => "a name is in the pool twice"
+  :unknown_name(7)           => "name 7 isn't in the pool"
+  :unknown_operator(13)      => "operator 13 is unknown"
+  :unexpected_worker(7)      => "worker 7 isn't in the plan, or has two sections"
+  :unexpected_step(7)        => "step #7 wasn't given to this worker, or is listed twice"
+  :bad_plan(:empty)          => "the plan has no steps"
+  :bad_plan(:late_input(7))  => "step #7 has an input that doesn't come before it"
+  :bad_plan(:unread(7))      => "step #7 isn't the last, but no step reads it"
+  :bad_plan(:bad_workers(7)) => "step #7 must list one or more workers, in rising order"
 }
 
 test "a section that doesn't belong is refused, with its place" {
