@@ -1,4 +1,3 @@
-import ./profile { Profile }
 import ./worlds { World }
 
 fn verdict(estimate: Count, rows: Count, executions: Count) -> Miss? {
@@ -30,32 +29,16 @@ test "the largest numbers are compared exactly" {
   expect verdict(0, rows: most, executions: 1) == Miss { direction: :low, times: most }
 }
 
-fn is_badly_wrong(world: World, id: StepId, factor: Int) -> Bool {
-  rows = world.seen(id).sum(burst => Int(burst.rows))
-  runs = world.seen(id).sum(burst => Int(burst.executions))
-  (a, b) = (max(rows, runs), max(Int(world.drafts[id].estimate), 1) * runs)
-  runs > 0 and max(a, b) >= factor * min(a, b)
-}
-
-fn beneath(world: World, top: StepId) -> Set<StepId> {
-  var found = Set.of(world.inputs(top))
-  for id in reverse 0..top {
-    if found.has(id) { found.extend(world.inputs(id)) }
-  }
-
-  found
-}
-
 test "findings match a slow model" (world: World, extra: u8) {
   factor = 2 + Int(extra)
   whole = world.capture()
   findings = find(whole.plan, Profile(whole).own, factor)
   for id, finding in findings {
-    below = beneath(world, id)
-    is_wrong = is_badly_wrong(world, id, factor)
+    below = world.beneath(id)
+    is_wrong = world.is_badly_wrong(id, factor)
     expect (finding.miss is not none) == is_wrong
     expect finding.is_earliest()
-      == (is_wrong and not below.any(other => is_badly_wrong(world, other, factor)))
+      == (is_wrong and not below.any(other => world.is_badly_wrong(other, factor)))
     expect finding.is_unconfirmed
       == (world.lost_some_of(id) or below.any(other => world.lost_some_of(other)))
     if finding.follows is some(first) { expect below.has(first) and findings[first].is_earliest() }

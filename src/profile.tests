@@ -18,21 +18,11 @@ test "a total that doesn't fit is refused" {
   ]) fails :too_large
 }
 
-// Follows first readers upward from `id`, and says whether they lead to `top`.
-fn is_counted_under(world: World, id: StepId, top: StepId) -> Bool {
-  if id == top { return true }
-  for reader in 0..world.drafts.size {
-    if world.inputs(reader).has(id) { return is_counted_under(world, reader, top) }
-  }
-
-  false
-}
-
 test "every step's total matches a slow model" (world: World) {
   for top, total in Profile(world.capture()).totals {
     var expected = Total { micros: 0, is_partial: false }
     for id in 0..world.drafts.size {
-      if not is_counted_under(world, id, top) { continue }
+      if not world.is_counted_under(id, top) { continue }
       expected.micros += world.seen(id).sum(burst => Int(burst.micros))
       if world.lost_some_of(id) { expected.is_partial = true }
     }

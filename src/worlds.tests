@@ -1,4 +1,4 @@
-// Builds small captures of any shape from generated values.
+// Builds small captures of any shape from generated values, and says slowly what's true of them.
 import ./capture { Capture, Section }
 import ./counters { Counters, Revision }
 import ./plan { Plan, Step, StepId, WorkerId }
@@ -55,4 +55,34 @@ pub fn World.seen(self, id: StepId) -> List<Burst> {
 
 pub fn World.lost_some_of(self, id: StepId) -> Bool {
   @lost.any(worker => @workers(id).has(worker))
+}
+
+pub fn World.rows(self, id: StepId) -> Int { @seen(id).sum(burst => Int(burst.rows)) }
+pub fn World.executions(self, id: StepId) -> Int { @seen(id).sum(burst => Int(burst.executions)) }
+pub fn World.micros(self, id: StepId) -> Int { @seen(id).sum(burst => Int(burst.micros)) }
+
+pub fn World.ids(self) -> List<StepId> { List.filled_by(@drafts.size, id => id) }
+
+pub fn World.first_reader(self, id: StepId) -> StepId? {
+  @ids().find_where(reader => @inputs(reader).has(id))
+}
+
+// Follows first readers upward from `id`, and says whether they lead to `top`.
+pub fn World.is_counted_under(self, id: StepId, top: StepId) -> Bool {
+  id == top or (@first_reader(id) is some(reader) and @is_counted_under(reader, top))
+}
+
+pub fn World.beneath(self, top: StepId) -> Set<StepId> {
+  var found = Set.of(@inputs(top))
+  for id in reverse 0..top {
+    if found.has(id) { found.extend(@inputs(id)) }
+  }
+
+  found
+}
+
+pub fn World.is_badly_wrong(self, id: StepId, factor: Int) -> Bool {
+  runs = @executions(id)
+  (a, b) = (max(@rows(id), runs), max(Int(@drafts[id].estimate), 1) * runs)
+  runs > 0 and max(a, b) >= factor * min(a, b)
 }
