@@ -1,6 +1,6 @@
 import ./model { Model }
 import ./samples
-import ./worlds { Burst, Draft, World }
+import ./worlds { Burst, Draft, Worker, World }
 
 expect shown(Name { kind: :value, text: "a\nb\u{1b}[2J" }) == "'a\u{fffd}b\u{fffd}[2J'"
 expect shown(Name { kind: :table, text: "x" + "é".repeat(64) }) == "x" + "é".repeat(63) + "…"
@@ -64,4 +64,62 @@ test "the printed total has all the time that was seen, and is marked if any was
   printed = Report(world.capture(), 10)
   expect printed.slowest().replace(",", "").starts_with("Time over all workers: {expected} ms\n")
   expect printed.tree().replace(",", "").lines()[1].words().first() == expected
+}
+
+// Says whether someone who trusts the marks would be right about the true figure.
+fn is_honest(printed: Str, truth: Str) -> Bool {
+  if printed.starts_with("~") or printed == "?" { return true }
+  bound = printed.strip_prefix(">=") else return printed == truth
+  digits_of(bound) <= digits_of(truth)
+}
+
+fn digits_of(figure: Str) -> Int {
+  figure.replace(",", "").replace(".", "").to_int() else panic("a bound should be a plain number")
+}
+
+fn expect_honest_tree(seen: Report, whole: Report) {
+  (tree, true_tree) = (seen.tree(), whole.tree())
+  (rows, true_rows) = (tree.lines(), true_tree.lines())
+  for at, line in outline.lines(seen.capture.plan) {
+    if line.is_reference { continue }
+    (cells, true_cells) = (rows[at + 1].words().list(), true_rows[at + 1].words().list())
+    for column in 0..6 { expect is_honest(cells[column], true_cells[column]) }
+    if rows[at + 1].contains("!") and not cells.has("(unconfirmed)") {
+      expect cells[6..] == true_cells[6..]
+    }
+  }
+}
+
+fn expect_honest_slowest(seen: Report, whole: Report) {
+  true_total = whole.profile.totals[whole.capture.plan.root()]
+  for row in seen.slowest().lines().filter(line => line.contains("#")) {
+    [time, share, label, ..] = row.words().list() else panic("each row names a step")
+    id = label.trim_prefix("#").to_int() else panic("a label begins with the step's number")
+    micros = whole.profile.own[id].counters.micros
+    expect is_honest(time, figures.milliseconds(micros, is_partial: false))
+    expect is_honest(share, figures.share(micros, true_total))
+  }
+}
+
+fn expect_honest_estimates(seen: Report, whole: Report) {
+  truth = whole.bad_estimates()
+  for line in seen.bad_estimates().lines() {
+    if line.starts_with("  #") and not line.contains("(unconfirmed)") {
+      expect truth.lines().has(line)
+    }
+  }
+}
+
+// This uses no model. It sets what's printed beside what would be if no section had been lost.
+test "a missing worker changes no printed figure or verdict that isn't marked" (
+  world: World,
+  also_lost: Worker,
+  extra: u8,
+) {
+  factor = 2 + Int(extra)
+  whole = Report(World { ..world, lost: [] }.capture(), factor)
+  seen = Report(World { ..world, lost: world.lost + [also_lost] }.capture(), factor)
+  expect_honest_tree(seen, whole)
+  expect_honest_slowest(seen, whole)
+  expect_honest_estimates(seen, whole)
 }

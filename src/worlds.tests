@@ -3,7 +3,7 @@ import ./capture { Capture, Section }
 import ./counters { Counters, Revision }
 import ./plan { Plan, Step, StepId, WorkerId }
 
-type Worker = Int where 0 <= it <= 2
+pub type Worker = Int where 0 <= it <= 2
 pub data Burst { worker: Worker, rows: u16, executions: u8, micros: u32 }
 pub data Draft { estimate: u8, inputs: List<u8>, bursts: List<Burst> } where bursts.size <= 6
 
