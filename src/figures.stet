@@ -12,13 +12,21 @@ pub fn ratio(text: Str, is_partial: Bool) -> Text {
   if is_partial { "~{text}" } else { text }
 }
 
-pub fn count(number: Count, is_partial: Bool) -> Text { bound(number.with_commas(), is_partial) }
+pub fn count(number: Count, is_partial: Bool) -> Text {
+  claim result.starts_with(">=") == is_partial
+
+  bound(number.with_commas(), is_partial)
+}
 
 pub fn milliseconds(micros: Count, is_partial: Bool) -> Text {
+  claim result.starts_with(">=") == is_partial
+
   bound("{(micros / 1000).with_commas()}.{(micros % 1000).zero_pad(3)}", is_partial)
 }
 
 pub fn rows_per_execution(work: Work) -> Text {
+  claim (result.starts_with("~") or result == "?") == work.is_partial
+
   Work { counters: actual, is_partial } = work
   if actual.executions == 0 {
     return if is_partial { "?" } else { "-" }

@@ -14,6 +14,8 @@ const name_bytes_shown = 128
 
 pub type Report { capture: Capture, profile: Profile, factor: Factor, findings: List<Finding> }
   claim @capture.plan.steps.size == @profile.own.size == @profile.totals.size == @findings.size
+  claim every id, work in @profile.own { @capture.is_work_of(id, work) }
+  claim profile.adds_up(@capture.plan, @profile.own, @profile.totals)
 
 pub fn Report.new(take capture: Capture, factor: Factor) -> Report {
   times = Profile(capture)
@@ -93,21 +95,34 @@ fn Report.tree(self) -> Text {
       step += if @findings[id].is_earliest() { "  !! {miss}" } else { "  ! {miss}" }
     }
 
-    (own, total) = (@profile.own[id], @profile.totals[id])
-    rows.push([
-      figures.milliseconds(total.micros, total.is_partial),
-      figures.milliseconds(own.counters.micros, own.is_partial),
-      figures.count(own.counters.rows, own.is_partial),
-      figures.count(own.counters.executions, own.is_partial),
-      figures.rows_per_execution(own),
-      @capture.plan.steps[id].estimate.with_commas(),
-      step,
-    ])
+    rows.push(@row(id, step))
   }
 
   table = unicode.format_table(rows, List.filled(6, unicode.Align.right))
   if @findings.all(finding => finding.miss is none) { return table }
   table + "\n!! is an earliest bad estimate, and ! is one that has another beneath it.\n"
+}
+
+fn Report.row(self, id: StepId, take step: Text) -> List<Text> {
+  require id < @capture.plan.steps.size
+
+  // A step's own figures are marked exactly when a worker that was given it is missing.
+  spec has_gap = @capture.plan.steps[id].workers.any(worker => not @capture.sections.has(worker))
+  claim result.size == 7
+  claim result[0].starts_with(">=") == @profile.totals[id].is_partial
+  claim every column in 1..=3 { result[column].starts_with(">=") == has_gap }
+  claim (result[4].starts_with("~") or result[4] == "?") == has_gap
+
+  (own, total) = (@profile.own[id], @profile.totals[id])
+  [
+    figures.milliseconds(total.micros, total.is_partial),
+    figures.milliseconds(own.counters.micros, own.is_partial),
+    figures.count(own.counters.rows, own.is_partial),
+    figures.count(own.counters.executions, own.is_partial),
+    figures.rows_per_execution(own),
+    @capture.plan.steps[id].estimate.with_commas(),
+    step,
+  ]
 }
 
 fn Report.slowest(self) -> Text {
@@ -152,6 +167,12 @@ fn shown(name: Name) -> Text {
 
 fn Report.miss(self, id: StepId) -> Text? {
   require id < @capture.plan.steps.size
+  claim (result is none) == (@findings[id].miss is none)
+  claim if result is some(text) {
+    text.ends_with(" (unconfirmed)") == @findings[id].is_unconfirmed
+  }
+
+  claim if result is some(text) { text.starts_with("~") == @profile.own[id].is_partial }
 
   finding = @findings[id]
   miss = try finding.miss
