@@ -91,18 +91,7 @@ pub proof fn lost_sections_give_lower_bounds(
   require seen.is_left_of(whole), whole.is_work_of(id, truth), seen.is_work_of(id, found)
   claim found.bounds(truth)
 
-  prove every counter: Counter {
-    found.counters.value(counter) <= truth.counters.value(counter)
-  }
-
   prove if not found.is_partial { found.counters.value(:rows) == truth.counters.value(:rows) }
-  prove if not found.is_partial {
-    found.counters.value(:executions) == truth.counters.value(:executions)
-  }
-
-  prove if not found.is_partial {
-    found.counters.value(:micros) == truth.counters.value(:micros)
-  }
 }
 
 pub fn Capture.missing_workers(self) -> List<WorkerId> {

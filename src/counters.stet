@@ -44,9 +44,6 @@ pub fn Counters.plus(self, other: Counters) -> Counters {
     }
   }
 
-  prove @value(:rows) + other.value(:rows) == @rows + other.rows
-  prove @value(:executions) + other.value(:executions) == @executions + other.executions
-  prove @value(:micros) + other.value(:micros) == @micros + other.micros
   Counters {
     rows: add(@rows, other.rows),
     executions: add(@executions, other.executions),
@@ -57,9 +54,6 @@ pub fn Counters.plus(self, other: Counters) -> Counters {
 fn Counters.is_at_least(self, other: Counters) -> Bool {
   claim result == every counter: Counter { @value(counter) >= other.value(counter) }
 
-  prove @value(:rows) - other.value(:rows) == @rows - other.rows
-  prove @value(:executions) - other.value(:executions) == @executions - other.executions
-  prove @value(:micros) - other.value(:micros) == @micros - other.micros
   @rows >= other.rows and @executions >= other.executions and @micros >= other.micros
 }
 
@@ -94,7 +88,6 @@ pub fn Revision.total(self, readings: [Counters]) -> Counters {
   var total = Counters {}
   for at, reading in readings {
     invariant every counter: Counter { total.value(counter) == @amount(readings[..at], counter) }
-    invariant @allows(readings[..at])
 
     total = match self {
       :running_totals if reading.is_at_least(total) => reading

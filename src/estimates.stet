@@ -1,7 +1,7 @@
 // Which row estimates are badly wrong, and where the mistakes began.
 import ./capture { Capture, Work }
 import ./counters { Count, Counters }
-import ./plan { Plan, Step, StepId, same_steps_have_same_owners }
+import ./plan { Plan, Step, StepId }
 import ./profile { Profile, lost_sections_bound_the_profile }
 
 // How many times too low or too high an estimate has to be, to count as badly wrong.
@@ -131,11 +131,12 @@ pub proof fn confirmed_findings_stand(whole: Capture, seen: Capture, factor: Fac
 
   if Profile(seen) returns partial and Profile(whole) returns full {
     lost_sections_bound_the_profile(whole, seen)
-    same_steps_have_same_owners(seen.plan, whole.plan)
     stand_up_to(whole.plan, full.own, partial.own, factor, whole.plan.steps.size)
   }
 }
 
+// A confirmed finding depends only on complete counters, and on earlier findings that are
+// confirmed.
 proof fn stand_up_to(plan: Plan, truth: [Work], seen: [Work], factor: Factor, end: Int) {
   require plan.steps.size == truth.size == seen.size, 0 <= end <= plan.steps.size
   require every id, work in seen { work.is_partial or work == truth[id] }

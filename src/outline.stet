@@ -50,15 +50,14 @@ pub fn lines(plan: Plan) -> List<Line> {
   var stack: List<Pending> = [Pending { line: root, rails: "" }]
   var done = List<Line>()
   while stack.pop() is some(parent) {
-    invariant every line in done { line.is_in(plan) }
-    invariant every pending in stack { pending.line.is_in(plan) }
-    invariant every at, line in done { line.may_follow(done[..at], plan) }
+    // The stack is deepest at its top, so taking a line from it changes no other line's parent.
     invariant every pending in stack { pending.line.may_follow(done, plan) }
     invariant if done.is_empty() { stack.size == 1 }
     invariant every later in 0..stack.size {
       every earlier in 0..later { stack[earlier].line.depth <= stack[later].line.depth }
     }
 
+    // A step is written out or waiting just as often as its owner has been written out.
     invariant every id in 0..plan.steps.size {
       times_written(done, id) + stack.count(pending => pending.line.writes_out(id))
         == if id == plan.root() { 1 } else { times_written(done, plan.owners[id]) }

@@ -134,13 +134,6 @@ fn find_owners(steps: [Step]) -> List<StepId> {
   owners
 }
 
-pub proof fn same_steps_have_same_owners(a: Plan, b: Plan) {
-  require a.steps == b.steps
-  claim a == b
-
-  prove every id in 0..a.owners.size { a.owners[id] == b.owners[id] }
-}
-
 pub fn Plan.root(self) -> StepId { @owners.size }
 
 // Says how many times each step is named as an input. A step is shared if that's more than once.

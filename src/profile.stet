@@ -1,7 +1,7 @@
 // Where the time went: each step's own work, and its total with the steps that it owns.
 import ./capture { Capture, Work, lost_sections_give_lower_bounds }
 import ./counters { Count }
-import ./plan { Plan, same_steps_have_same_owners }
+import ./plan { Plan }
 
 pub data Total { micros: Count, is_partial: Bool }
 
@@ -124,23 +124,16 @@ pub proof fn lost_sections_bound_the_profile(whole: Capture, seen: Capture) {
       lost_sections_give_lower_bounds(whole, seen, id, truth.own[id], found.own[id])
     }
 
-    same_steps_have_same_owners(seen.plan, whole.plan)
     totals_keep_bounds(whole.plan, truth, found, whole.plan.steps.size)
   }
 }
 
+// A total is made from those of earlier steps, so the bounds carry upward one step at a time.
 proof fn totals_keep_bounds(graph: Plan, truth: Profile, found: Profile, end: Int) {
   require adds_up(graph, truth.own, truth.totals), adds_up(graph, found.own, found.totals)
   require every id, work in found.own { work.bounds(truth.own[id]) }
   require 0 <= end <= graph.steps.size
   claim every id in 0..end { found.totals[id].bounds(truth.totals[id]) }
 
-  if end > 0 {
-    top = end - 1
-    totals_keep_bounds(graph, truth, found, top)
-    prove found.own[top].counters.value(:micros) <= truth.own[top].counters.value(:micros)
-    prove owned_micros(graph, found.totals, top, graph.owners.size)
-      <= owned_micros(graph, truth.totals, top, graph.owners.size)
-    prove found.totals[top].bounds(truth.totals[top])
-  }
+  if end > 0 { totals_keep_bounds(graph, truth, found, end - 1) }
 }

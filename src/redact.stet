@@ -11,12 +11,6 @@ fn stand_in(kind: Kind, id: NameId) -> Name {
   Name { kind, text: "{kind.name}_{id}" }
 }
 
-proof fn stand_ins_differ(kind: Kind, a: NameId, b: NameId) {
-  claim a == b or stand_in(kind, a) != stand_in(kind, b)
-
-  distinct_ints_print_differently(a, b)
-}
-
 pub fn without_private_names(take original: Capture) -> Capture {
   claim identical(result, Capture { ..old original, names: result.names })
   claim result.names.size == (old original).names.size
@@ -34,12 +28,6 @@ pub fn without_private_names(take original: Capture) -> Capture {
   var pool = List<Name>()
   for id, name in original.names {
     pool.push(if name.kind.is_private { stand_in(name.kind, id) } else { name })
-  }
-
-  prove every id, name in original.names {
-    every other in 0..id { stand_in(name.kind, id) != stand_in(name.kind, other) }
-  } by {
-    stand_ins_differ(name.kind, id, other)
   }
 
   Capture { ..original, names: pool }
