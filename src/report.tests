@@ -7,11 +7,18 @@ expect shown(Name { kind: :table, text: "x" + "é".repeat(64) }) == "x" + "é".r
 expect shown(Name { kind: :table, text: "x".repeat(128) }) == "x".repeat(128)
 expect shown(Name { kind: :table, text: "x".repeat(129) }) == "x".repeat(128) + "…"
 
-test "both reports match a slow model, to the letter" (world: World, extra: u8) {
-  factor = 2 + Int(extra)
+fn expect_as_modeled(world: World, factor: Factor) {
   printed = Report(world.capture(), factor)
   expect printed.annotated_plan() == Model { world, factor }.annotated_plan()
   expect printed.bad_estimates() == Model { world, factor }.bad_estimates()
+}
+
+test "both reports match a slow model, to the letter" (world: World, extra: u8) {
+  expect_as_modeled(world, factor: 2 + Int(extra))
+}
+
+test "both reports match the model where good, bad, whole and partial steps mix" {
+  for seed in 0..300 { expect_as_modeled(worlds.mixed(seed), factor: 10) }
 }
 
 // Worker 0 runs a step for each of these times, and the last step reads the others.
@@ -111,15 +118,22 @@ fn expect_honest_estimates(seen: Report, whole: Report) {
 }
 
 // This uses no model. It sets what's printed beside what would be if no section had been lost.
+fn expect_honest(world: World, factor: Factor) {
+  whole = Report(World { ..world, lost: [] }.capture(), factor)
+  seen = Report(world.capture(), factor)
+  expect_honest_tree(seen, whole)
+  expect_honest_slowest(seen, whole)
+  expect_honest_estimates(seen, whole)
+}
+
 test "a missing worker changes no printed figure or verdict that isn't marked" (
   world: World,
   also_lost: Worker,
   extra: u8,
 ) {
-  factor = 2 + Int(extra)
-  whole = Report(World { ..world, lost: [] }.capture(), factor)
-  seen = Report(World { ..world, lost: world.lost + [also_lost] }.capture(), factor)
-  expect_honest_tree(seen, whole)
-  expect_honest_slowest(seen, whole)
-  expect_honest_estimates(seen, whole)
+  expect_honest(World { ..world, lost: world.lost + [also_lost] }, factor: 2 + Int(extra))
+}
+
+test "the marks are honest where good, bad, whole and partial steps mix" {
+  for seed in 0..300 { expect_honest(worlds.mixed(seed), factor: 10) }
 }

@@ -1,14 +1,40 @@
 // Builds small captures of any shape from generated values, and says slowly what's true of them.
+import random
 import ./capture { Capture, Section }
 import ./counters { Counters, Revision }
 import ./plan { Plan, Step, StepId, WorkerId }
 
 pub type Worker = Int where 0 <= it <= 2
 pub data Burst { worker: Worker, rows: u16, executions: u8, micros: u32 }
-pub data Draft { estimate: u8, inputs: List<u8>, bursts: List<Burst> } where bursts.size <= 6
+
+// The leader is given the step even if it does nothing.
+pub data Draft { estimate: u8, inputs: List<u8>, bursts: List<Burst>, leader: Worker = 0 }
+  where bursts.size <= 6
 
 pub data World { revision: Revision, drafts: List<Draft>, lost: List<Worker> }
   where 1 <= drafts.size <= 12
+
+// A generated world seldom mixes good estimates with bad ones, or whole steps with partial ones,
+// and its times seldom tie. These do.
+pub fn mixed(seed: Int) -> World {
+  var rng = random.new(seed)
+  drafts = List.filled_by(1 + rng.below(12), _ => Draft {
+    estimate: pick(edit rng, [0, 2, 20, 20, 20, 20, 20, 20, 200]),
+    inputs: List.filled_by(rng.below(4), _ => u8(rng.below(256))),
+    bursts: List.filled_by(rng.below(3), _ => Burst {
+      worker: pick(edit rng, [0, 0, 0, 1, 2]),
+      rows: pick(edit rng, [0, 19, 20, 20, 21, 25, 30, 9000]),
+      executions: pick(edit rng, [0, 1, 1, 1, 3]),
+      micros: pick(edit rng, [0, 999, 1000, 1000, 1_234_567]),
+    }),
+    leader: pick(edit rng, [0, 0, 0, 1, 2]),
+  })
+
+  lost: List<Worker> = List.filled_by(rng.below(3), _ => pick(edit rng, [0, 1, 1, 2, 2]))
+  World { revision: pick(edit rng, Revision.all), drafts, lost }
+}
+
+fn pick<T: Copy>(edit rng: random.Rng, choices: [T]) -> T { choices[rng.below(choices.size)] }
 
 pub fn World.inputs(self, id: StepId) -> List<StepId> {
   if id == 0 { return [] }
@@ -22,9 +48,8 @@ pub fn World.inputs(self, id: StepId) -> List<StepId> {
   inputs
 }
 
-// Worker 0 is given every step, and the others are given those that they worked on.
 pub fn World.workers(self, id: StepId) -> List<WorkerId> {
-  var workers: List<WorkerId> = [0]
+  var workers: List<WorkerId> = [@drafts[id].leader]
   for burst in @drafts[id].bursts { workers.push_unique(burst.worker) }
   workers.sorted()
 }
