@@ -41,6 +41,19 @@ test "a seed chooses a random sample" with scenarios {
   })
 }
 
+test "a random sample has the revision that was asked for, and the same figures in both"
+    with scenarios {
+  with_tool(() => {
+    expect run_command("sample -o old --joins 9 --revision 1 --without-worker 1")
+      == CommandResult {}
+    expect run_command("sample -o new --joins 9 --seed 0 --without-worker 1") == CommandResult {}
+    (older, newer) = (run_command("show old").stdout, run_command("show new").stdout)
+    expect older.lines()[0].ends_with("revision 1 (running totals)")
+    expect newer.lines()[0].ends_with("revision 2 (increments)")
+    expect older.lines()[1..] == newer.lines()[1..]
+  })
+}
+
 test "a wrong option is refused, and nothing is written" with scenarios {
   with_tool(() => {
     expect run_command("sample -o new --revision 3") == refusal(2, "--revision must be 1 or 2")
@@ -138,6 +151,13 @@ test "show prints the plan, with lower bounds where a worker is missing" with sc
   with_tool(() => {
     expect run_command("show whole") == CommandResult { stdout: whole_plan }
     expect run_command("show partial") == CommandResult { stdout: partial_plan }
+  })
+}
+
+test "show judges estimates by the factor that's given" with scenarios {
+  with_tool(() => {
+    shown = run_command("show whole --factor 41").stdout
+    expect shown.contains("#7 Scan [refunds]  !! 41x too high\n") and not shown.contains("too low")
   })
 }
 

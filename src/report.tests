@@ -7,6 +7,15 @@ expect shown(Name { kind: :table, text: "x" + "é".repeat(64) }) == "x" + "é".r
 expect shown(Name { kind: :table, text: "x".repeat(128) }) == "x".repeat(128)
 expect shown(Name { kind: :table, text: "x".repeat(129) }) == "x".repeat(128) + "…"
 
+test "neither report prints a name's escape codes, or the whole of a long one" {
+  var hostile = samples.refunds(:increments)
+  for edit name in hostile.names { name.text = "\u{1b}[2J\n" + "x".repeat(200) }
+  printed = Report(hostile, 10)
+  text = each(printed.annotated_plan(), printed.bad_estimates())
+  expect text.contains("#7 Scan [\u{fffd}[2J\u{fffd}{"x".repeat(123)}…]")
+  expect not text.contains("\u{1b}") and not text.contains("x".repeat(124))
+}
+
 fn expect_as_modeled(world: World, factor: Factor) {
   printed = Report(world.capture(), factor)
   expect printed.annotated_plan() == Model { world, factor }.annotated_plan()

@@ -28,6 +28,18 @@ test "what's written reads back the same" (world: World, pool: Set<Name>) {
   expect found.plan.steps == original.plan.steps and found.sections == original.sections
 }
 
+test "a step's names keep their order and their repeats" {
+  file = Bodies { pool: [2, 3, 1, 'a', 3, 1, 'b'], steps: [1, 8, 5, 3, 1, 0, 1, 0, 1, 0] }.file()
+  expect decode(file).plan.steps[0].names == [1, 0, 1]
+  expect encode(decode(file)) == file
+}
+
+test "an idle worker's empty section is kept, so that it isn't taken for a missing one" {
+  file = Bodies { workers: [[1, 0], [0, 1, 0, 0]] }.file()
+  expect decode(file).missing_workers().is_empty()
+  expect encode(decode(file)) == file
+}
+
 test "any change to one byte is refused" {
   for at in 0..known_file().size {
     for flipped in 1..=255 {
@@ -89,6 +101,7 @@ test "each mistake inside a section is named" {
   expect Bodies { steps: [1, 13, 5, 0, 0, 1, 0] }.problem() == :unknown_operator(13)
   expect Bodies { steps: [1, 1, 5, 0, 1, 0, 1, 0] }.problem() == :bad_plan(:late_input(0))
   expect Bodies { workers: [[2, 0]] }.problem() == :unexpected_worker(2)
+  expect Bodies { workers: [[127, 0]] }.problem() == :unexpected_worker(127)
   expect Bodies { workers: [[0, 0], [0, 0]] }.problem() == :unexpected_worker(0)
   expect Bodies { workers: [[0, 2, 0, 0, 0, 0]] }.problem() == :unexpected_step(0)
   expect Bodies { workers: [[0, 1, 1, 0]] }.problem() == :unexpected_step(1)
@@ -152,6 +165,32 @@ test "a section that doesn't belong is refused, with its place" {
   var file = known_file()
   put_section(edit file, 'H', (edit body) => body.push(2))
   expect decode(file) fails Unreadable { offset: 53, problem: :misplaced_section }
+}
+
+test "a section with another letter is refused, even if its checksum is right" {
+  bodies = [Bodies {}.header, Bodies {}.pool, Bodies {}.steps, Bodies {}.workers[0]]
+  (spoiled, letter) = (each(0..4), "HNPWX"[each(0..5)])
+  var file = copy "QPLN".bytes
+  for at, body in bodies {
+    put_section(
+      edit file,
+      if at == spoiled { letter } else { "HNPW"[at] },
+      (edit out) => out.extend(body),
+    )
+  }
+
+  if letter == "HNPW"[spoiled] {
+    expect file == Bodies {}.file()
+  } else {
+    expect decode(file) fails Unreadable { problem: :misplaced_section, .. }
+  }
+}
+
+test "no kind of section may have bytes left over" {
+  valid = Bodies {}
+  expect Bodies { pool: valid.pool + [0] }.problem() == :extra_bytes
+  expect Bodies { steps: valid.steps + [0] }.problem() == :extra_bytes
+  expect Bodies { workers: [valid.workers[0] + [0]] }.problem() == :extra_bytes
 }
 
 test "damage behind a correct checksum is refused or reported on, and never panics" (
