@@ -26,11 +26,13 @@
 ## Other rules
 - A file that ends exactly between two workers' sections, or just after the plan, can't be told from
   one whose other workers never reported, so it's read with lower bounds.
+- A worker's number above 2^56 is refused as too large, though FORMAT.md's numbers go up to 2^63.
 - A step with no executions isn't judged. Its rows per execution are shown as `-`, or as `?` if a
   missing worker may have run it.
 - Printed averages, shares and factors are rounded down.
 - `show` lists the five steps with the most time of their own. Ties go to the lower number, and steps
-  that took no time are left out.
+  that took no time are left out. If a worker is missing, they're ranked by their lower bounds, so
+  the truly slowest step may not be listed.
 - A later bad estimate names one of the earliest beneath it: the one found through its first input
   that has any.
 - A printed name is cut after 128 bytes, and its control characters are replaced.

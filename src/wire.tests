@@ -139,6 +139,13 @@ test "the largest number is read exactly, and a larger one never wraps around" {
   expect Bodies { workers: [huge + [0]] }.problem() == :huge_number
 }
 
+test "a worker's number may be up to 2^56" {
+  step: List<u8> = [1, 1, 5, 0, 0, 1]
+  (limit, above) = (List.filled(8, u8(0x80)) + [1], [0x81] + List.filled(7, u8(0x80)) + [1])
+  expect Bodies { steps: step + limit, workers: [limit + [0]] }.problem() is none
+  expect Bodies { steps: step + above, workers: [] }.problem() == :huge_number
+}
+
 fn reason(problem: Problem) -> Text {
   Unreadable { offset: 4, problem }.message().trim_prefix("section at byte 4: ")
 }
