@@ -18,6 +18,14 @@ pub type Report { capture: Capture, profile: Profile, factor: Factor, findings: 
   claim profile.adds_up(@capture.plan, @profile.own, @profile.totals)
 
 pub fn Report.new(take capture: Capture, factor: Factor) -> Report {
+  claim if succeeds {
+    identical(result.capture, old capture) and result.factor == factor
+  }
+
+  claim if succeeds {
+    result.findings == estimates.find(result.capture.plan, result.profile.own, factor)
+  }
+
   times = Profile(capture)
   findings = estimates.find(capture.plan, times.own, factor)
   Report { capture, profile: times, factor, findings }
