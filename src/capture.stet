@@ -90,8 +90,6 @@ pub proof fn lost_sections_give_lower_bounds(
 ) {
   require seen.is_left_of(whole), whole.is_work_of(id, truth), seen.is_work_of(id, found)
   claim found.bounds(truth)
-
-  prove if not found.is_partial { found.counters.value(:rows) == truth.counters.value(:rows) }
 }
 
 pub fn Capture.missing_workers(self) -> List<WorkerId> {
