@@ -139,11 +139,13 @@ test "the largest number is read exactly, and a larger one never wraps around" {
   expect Bodies { workers: [huge + [0]] }.problem() == :huge_number
 }
 
-test "a worker's number may be up to 2^56" {
+test "a worker's number may be 2^56 or more, but not 2^63" {
   step: List<u8> = [1, 1, 5, 0, 0, 1]
-  (limit, above) = (List.filled(8, u8(0x80)) + [1], [0x81] + List.filled(7, u8(0x80)) + [1])
-  expect Bodies { steps: step + limit, workers: [limit + [0]] }.problem() is none
-  expect Bodies { steps: step + above, workers: [] }.problem() == :huge_number
+  worker = each(List.filled(8, u8(0x80)) + [1], [0x81] + List.filled(7, u8(0x80)) + [1])
+  expect Bodies { steps: step + worker, workers: [worker + [0]] }.problem() is none
+
+  huge = List.filled(9, u8(0x80)) + [1]
+  expect Bodies { steps: step + huge, workers: [] }.problem() == :huge_number
 }
 
 fn reason(problem: Problem) -> Text {
