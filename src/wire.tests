@@ -148,6 +148,32 @@ test "a worker's number may be 2^56 or more, but not 2^63" {
   expect Bodies { steps: step + huge, workers: [] }.problem() == :huge_number
 }
 
+// The numbers that FORMAT.md lets a writer choose freely. The others count or refer to something.
+type Free = estimate | worker | rows | executions | micros
+
+fn numbers(values: [Int]) -> List<u8> {
+  var body = List<u8>()
+  for value in values { leb128.put(edit body, u64(value)) }
+  body
+}
+
+test "a freely chosen number of any width below 2^63 is read exactly, and written back the same" {
+  (field, largest) = (each(Free.all), Int.max_value() >> each(0..=63))
+  [estimate, worker, rows, executions, micros] =
+    Free.all.map(one => if one == field { largest } else { 1 }) else panic("there are five")
+  file = Bodies {
+    steps: numbers([1, 1, estimate, 0, 0, 1, worker]),
+    workers: [numbers([worker, 1, 0, 1, rows, executions, micros])],
+  }.file()
+
+  found = decode(file)
+  expect found.plan.steps[0].estimate == estimate
+  expect found.plan.workers().map(one => Int(one)) == [worker]
+  expect found.missing_workers().is_empty()
+  expect found.work(0).counters == Counters { rows, executions, micros }
+  expect encode(found) == file
+}
+
 fn reason(problem: Problem) -> Text {
   Unreadable { offset: 4, problem }.message().trim_prefix("section at byte 4: ")
 }
