@@ -26,7 +26,6 @@
 ## Other rules
 - A file that ends exactly between two workers' sections, or just after the plan, can't be told from
   one whose other workers never reported, so it's read with lower bounds.
-- A worker's number above 2^56 is refused as too large, though FORMAT.md's numbers go up to 2^63.
 - A step with no executions isn't judged. Its rows per execution are shown as `-`, or as `?` if a
   missing worker may have run it.
 - Printed averages, shares and factors are rounded down.

@@ -2,7 +2,7 @@
 
 pub type StepId = Size
 pub type NameId = Size
-pub type WorkerId = Size
+pub type WorkerId = Int where it >= 0  // only a label, so it can be larger than any list
 
 pub table Operator | code: Int | title: Str {
   scan             | 1         | "Scan"

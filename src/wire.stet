@@ -92,7 +92,7 @@ fn Reader.capture(edit self) -> Capture {
   var sections = Map<WorkerId, Section>()
   while @end < @file.size {
     @section('W', (edit body) => {
-      worker = body.varint_size()
+      worker = read_number(edit body)
       if not awaited.has(worker) or sections.has(worker) { fail Problem.unexpected_worker(worker) }
       sections[worker] = read_worker(edit body, worker, graph)
     })
@@ -124,6 +124,12 @@ fn read_ids(edit body: Cursor) -> List<Size> {
   var ids = List<Size>()
   for _ in 0..body.varint_size() { ids.push(body.varint_size()) }
   ids
+}
+
+fn read_worker_ids(edit body: Cursor) -> List<WorkerId> {
+  var workers = List<WorkerId>()
+  for _ in 0..body.varint_size() { workers.push(read_number(edit body)) }
+  workers
 }
 
 fn read_revision(edit body: Cursor) -> Revision {
@@ -161,7 +167,7 @@ fn read_steps(edit body: Cursor, name_count: Size) -> List<Step> {
     used = read_ids(edit body)
     if used.first_where(id => id >= name_count) is some(id) { fail Problem.unknown_name(id) }
     inputs = read_ids(edit body)
-    workers = read_ids(edit body)
+    workers = read_worker_ids(edit body)
     steps.push(Step { operator, estimate, names: used, inputs, workers })
   }
 
@@ -216,6 +222,11 @@ fn put_ids(edit body: List<u8>, ids: [Size]) {
   for id in ids { put_number(edit body, id) }
 }
 
+fn put_worker_ids(edit body: List<u8>, workers: [WorkerId]) {
+  put_number(edit body, workers.size)
+  for worker in workers { put_number(edit body, worker) }
+}
+
 fn put_names(edit body: List<u8>, pool: [Name]) {
   put_number(edit body, pool.size)
   for name in pool {
@@ -231,7 +242,7 @@ fn put_steps(edit body: List<u8>, steps: [Step]) {
     put_number(edit body, step.estimate)
     put_ids(edit body, step.names)
     put_ids(edit body, step.inputs)
-    put_ids(edit body, step.workers)
+    put_worker_ids(edit body, step.workers)
   }
 }
 

@@ -168,7 +168,7 @@ test "a freely chosen number of any width below 2^63 is read exactly, and writte
 
   found = decode(file)
   expect found.plan.steps[0].estimate == estimate
-  expect found.plan.workers().map(one => Int(one)) == [worker]
+  expect found.plan.workers() == [worker]
   expect found.missing_workers().is_empty()
   expect found.work(0).counters == Counters { rows, executions, micros }
   expect encode(found) == file
