@@ -51,6 +51,22 @@ test "steps that took no time aren't among the slowest" {
   expect slowest_of([0, 0]).is_empty()
 }
 
+test "the slowest steps are unconfirmed if a missing worker could have run a slower one" {
+  scan = Burst { worker: 1, rows: 1, executions: 1, micros: 9_000_000 }
+  gather = Burst { worker: 0, rows: 1, executions: 1, micros: 900 }
+  drafts: List<Draft> = [
+    Draft { estimate: 1, inputs: [], bursts: [scan], leader: 1 },
+    Draft { estimate: 1, inputs: [], bursts: [gather] },
+  ]
+
+  expect Report(World { revision: :increments, drafts, lost: [1] }.capture(), 10).slowest() == """
+    Time over all workers: >=0.900 ms
+    Own ms    Share  Slowest steps (unconfirmed)
+     0.900  ~100.0%  #1 Append
+
+    """
+}
+
 test "a step is labeled as shared if it's used more than once" {
   uses = each(1..=4)
   scan = Draft { estimate: 1, inputs: [], bursts: [] }
