@@ -38,7 +38,10 @@ fn slowest_of(times: [u32]) -> List<Text> {
     bursts: [Burst { worker: 0, rows: 1, executions: 1, micros }],
   })
 
-  printed = Report(World { revision: :increments, drafts, lost: [] }.capture(), 10).slowest()
+  steps_named(Report(World { revision: :increments, drafts, lost: [] }.capture(), 10).slowest())
+}
+
+fn steps_named(printed: Str) -> List<Text> {
   printed.words().filter(word => word.starts_with("#")).map(word => "{word}")
 }
 
@@ -109,6 +112,12 @@ fn digits_of(figure: Str) -> Int {
   figure.replace(",", "").replace(".", "").to_int() else panic("a bound should be a plain number")
 }
 
+fn expect_honest_line(printed: Str, truth: Str) {
+  (words, true_words) = (printed.words().list(), truth.words().list())
+  expect words.size == true_words.size
+  for at, word in words { expect is_honest(word, true_words[at]) }
+}
+
 fn expect_honest_tree(seen: Report, whole: Report) {
   (tree, true_tree) = (seen.tree(), whole.tree())
   (rows, true_rows) = (tree.lines(), true_tree.lines())
@@ -123,8 +132,14 @@ fn expect_honest_tree(seen: Report, whole: Report) {
 }
 
 fn expect_honest_slowest(seen: Report, whole: Report) {
+  (printed, truth) = (seen.slowest(), whole.slowest())
+  expect_honest_line(printed.lines()[0], truth.lines()[0])
+  if printed.contains("Slowest steps") and not printed.contains("(unconfirmed)") {
+    expect steps_named(printed) == steps_named(truth)
+  }
+
   true_total = whole.profile.totals[whole.capture.plan.root()]
-  for row in seen.slowest().lines().filter(line => line.contains("#")) {
+  for row in printed.lines().filter(line => line.contains("#")) {
     [time, share, label, ..] = row.words().list() else panic("each row names a step")
     id = label.trim_prefix("#").to_int() else panic("a label begins with the step's number")
     micros = whole.profile.own[id].counters.micros
@@ -139,7 +154,13 @@ fn expect_honest_estimates(seen: Report, whole: Report) {
     if line.starts_with("  #") and not line.contains("(unconfirmed)") {
       expect truth.lines().has(line)
     }
+
+    if line.starts_with("No estimate") and not line.ends_with("for the workers that reported.") {
+      expect truth.lines().has(line)
+    }
   }
+
+  for id in 0..seen.findings.size { expect_honest_line(seen.evidence(id), whole.evidence(id)) }
 }
 
 // This uses no model. It sets what's printed beside what would be if no section had been lost.
@@ -151,7 +172,7 @@ fn expect_honest(world: World, factor: Factor) {
   expect_honest_estimates(seen, whole)
 }
 
-test "a missing worker changes no printed figure or verdict that isn't marked" (
+test "a missing worker changes no printed figure, rank or verdict that isn't marked" (
   world: World,
   also_lost: Worker,
   extra: u8,
