@@ -16,8 +16,8 @@
 1. A shared step's work is counted exactly once in the totals.
 2. A step is never blamed for running many times: its estimate is compared with its rows per
    execution.
-3. If a worker's section is missing, every figure that it could change is marked, and a lower bound
-   is never above the true figure.
+3. If a worker's section is missing, every figure, ranking and verdict that it could change is
+   marked, and a lower bound is never above the true figure.
 4. The same run gives the same figures, whether it was stored as running totals or as increments.
 5. A step is only named as the start of a bad estimate if nothing beneath it is badly wrong.
 6. A redacted copy gives away no private name, and has the same plan and figures as the original.
@@ -30,8 +30,7 @@
   missing worker may have run it.
 - Printed averages, shares and factors are rounded down.
 - `show` lists the five steps with the most time of their own. Ties go to the lower number, and steps
-  that took no time are left out. If a worker is missing, they're ranked by their lower bounds, so
-  the truly slowest step may not be listed.
+  that took no time are left out. If a worker is missing, they're ranked by their lower bounds.
 - A later bad estimate names one of the earliest beneath it: the one found through its first input
   that has any.
 - A printed name is cut after 128 bytes, and its control characters are replaced.

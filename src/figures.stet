@@ -12,6 +12,11 @@ pub fn ratio(text: Str, is_partial: Bool) -> Text {
   if is_partial { "~{text}" } else { text }
 }
 
+// A conclusion that's drawn from lower bounds could be overturned by the true figures.
+pub fn verdict(text: Str, is_unconfirmed: Bool) -> Text {
+  if is_unconfirmed { "{text} (unconfirmed)" } else { text }
+}
+
 pub fn count(number: Count, is_partial: Bool) -> Text {
   claim result.starts_with(">=") == is_partial
 

@@ -138,7 +138,7 @@ const partial_plan = """
   !! is an earliest bad estimate, and ! is one that has another beneath it.
 
   Time over all workers: >=1,210.200 ms
-     Own ms   Share  Slowest steps
+     Own ms   Share  Slowest steps (unconfirmed)
   >=797.300  ~65.8%  #2 Index scan [orders, by_customer]
     131.700  ~10.8%  #8 Hash join [order_id]
   >=121.600  ~10.0%  #0 Scan [customers]

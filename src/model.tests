@@ -109,7 +109,8 @@ fn Model.slowest(self) -> Text {
   if whole == 0 { return "" }
   mark = if @missing().is_empty() { "" } else { "~" }
   timed = @world.ids().filter(id => @world.micros(id) > 0)
-  var rows: List<List<Text>> = [["Own ms", "Share", "Slowest steps"]]
+  doubt = if @missing().is_empty() { "" } else { " (unconfirmed)" }
+  var rows: List<List<Text>> = [["Own ms", "Share", "Slowest steps{doubt}"]]
   for id in timed.sorted_by(id => (-@world.micros(id), id)).first_items(5) {
     micros = @world.micros(id)
     share = "{mark}{in_tenths(micros * 1000 / whole)}%"

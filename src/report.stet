@@ -144,7 +144,11 @@ fn Report.slowest(self) -> Text {
   }
 
   timed.sort_by_int(id => -@profile.own[id].counters.micros)
-  var rows: List<List<Text>> = [["Own ms", "Share", "Slowest steps"]]
+
+  // A missing worker could have spent any time in its steps, so any of them could be the slowest.
+  var rows: List<List<Text>> = [
+    ["Own ms", "Share", figures.verdict("Slowest steps", whole.is_partial)],
+  ]
   for id in timed.first_items(slowest_shown) {
     own = @profile.own[id]
     micros = own.counters.micros
@@ -185,5 +189,5 @@ fn Report.miss(self, id: StepId) -> Text? {
   finding = @findings[id]
   miss = try finding.miss
   times = figures.ratio(miss.times.with_commas(), @profile.own[id].is_partial)
-  "{times}x too {miss.direction.name}" + if finding.is_unconfirmed { " (unconfirmed)" } else { "" }
+  figures.verdict("{times}x too {miss.direction.name}", finding.is_unconfirmed)
 }
