@@ -98,6 +98,9 @@ fn refuse(exit_code: u8, message: Str) -> u8 {
 }
 
 fn main() -> u8 {
+  // Nothing gets around the rule in `run` on what's saved.
+  claim never uses files except [run]
+
   command = cli.read<Command>("planread") catch e { return cli.report(e) }
   run(command) catch failure {
     return match failure {

@@ -18,6 +18,8 @@ pub type Report { capture: Capture, profile: Profile, factor: Factor, findings: 
   claim profile.adds_up(@capture.plan, @profile.own, @profile.totals)
 
 pub fn Report.new(take capture: Capture, factor: Factor) -> Report {
+  // A capture gets its report unless FORMAT.md rules out its counters.
+  claim succeeds == (Profile(old capture) returns _)
   claim if succeeds {
     identical(result.capture, old capture) and result.factor == factor
   }
