@@ -42,7 +42,8 @@ pub fn rows_per_execution(work: Work) -> Text {
 }
 
 pub fn share(micros: Count, whole: Total) -> Text {
-  if whole.micros == 0 { return "-" }
+  require whole.micros > 0
+
   tenths = i128(micros) * 1000 / whole.micros
   ratio("{tenths / 10}.{tenths % 10}%", whole.is_partial)
 }

@@ -3,7 +3,6 @@ import ./counters { Counters }
 expect count(1200, is_partial: true) == ">=1,200"
 expect milliseconds(1_999_009, is_partial: false) == "1,999.009"
 expect share(2, Total { micros: 3, is_partial: true }) == "~66.6%"
-expect share(0, Total { micros: 0, is_partial: false }) == "-"
 
 fn average(rows: Count, executions: Count, is_partial: Bool = false) -> Text {
   rows_per_execution(Work { counters: Counters { rows, executions }, is_partial })
