@@ -1,32 +1,13 @@
 # Notes
 
 ## Open questions
-- **Is rows per execution a lower bound when a worker is missing?** No: the missing worker could
-  pull an average either way. So rows, executions and times are marked `>=`, while averages and
-  shares are marked `~`, and an estimate that's blamed on such figures is called unconfirmed.
-- **What is "earliest"?** Here it's a badly wrong step with no badly wrong step anywhere beneath it.
-  A second, unrelated mistake further up is listed too, but as a later one.
-- **Which reader pays for a shared step?** The one with the lowest number. The other readers' totals
-  leave it out, so that the printed tree adds up. That holds even if that reader never ran, so a
-  step with no executions can show a large total. The first reader that ran could pay instead, but
-  then a missing worker could change who pays.
-- **Should replacements agree between captures?** They agree only within one copy. Anything more
-  would need a secret key or a saved list of the real names.
-- **Should a damaged worker section count as a missing one?** For now the whole file is refused,
-  even if it has only lost its last byte. The other sections could be shown with lower bounds.
 - **Can a step give rows with no executions?** It could if executions are counted as they end, and
   the query was stopped. FORMAT.md doesn't say. For now that's accepted and the step isn't judged,
   so the step above it may be named as the earliest bad estimate. It could count as one execution,
   or be refused.
-- **Should redaction trust a capture about which names are built-in?** It does, so a private name
-  that's wrongly marked is copied as it is, and one such as `table_0` prints like a replacement.
-  Checking would need the vendor's list of built-in names.
 - **Should printed names be escaped?** Quotes, commas and brackets are printed as they are. So the
   value `a', 'b` looks like two, and a name can imitate a verdict such as `!! 40x too low`. Quoting
   them as SQL does would prevent that, but they'd no longer match the customer's text exactly.
-- **Should a report's size be limited?** It isn't, so a crafted 1 MB capture that repeats one name
-  or input a million times takes `show` up to 10 seconds and 1.5 GB, and prints up to 770 MB. A
-  limit on the names and references that are shown for one step would cut that, but would hide some.
 
 ## Rules that must always hold
 1. A shared step's work is counted exactly once in the totals.
@@ -40,11 +21,14 @@
 7. A damaged capture is refused and not misread, and no file of mine is ever overwritten.
 
 ## Other rules
+- A damaged worker's section refuses the whole file, even if it has only lost its last byte.
 - A file that ends exactly between two workers' sections, or just after the plan, can't be told from
   one whose other workers never reported, so it's read with lower bounds.
 - A number that's padded to more than ten bytes is refused as too large.
 - A step with no executions isn't judged. Its rows per execution are shown as `-`, or as `?` if a
   missing worker may have run it.
+- A shared step's first reader is its lowest-numbered one, which pays for it even if that reader
+  never ran.
 - Printed averages, shares and factors are rounded down.
 - `show` lists the five steps with the most time of their own. Ties go to the lower number, and
   steps that took no time are left out. If a worker is missing, they're ranked by their lower
@@ -53,3 +37,5 @@
   that has any.
 - A printed name is cut after 128 bytes, and its control characters are replaced.
 - The tree is indented to 40 levels. Deeper lines give their depth as a number.
+- A report's size isn't limited.
+- Replacements agree only within one redacted copy.
