@@ -34,7 +34,10 @@ data SampleOptions {
   without_worker: List<WorkerId>,  // leave out this worker's section
   joins: Size?,  // make a random plan with this many joins, in place of the usual one
   seed: Int?,  // choose another random plan
-} where seed is none or joins is not none, "--seed needs --joins"
+  stopped: Bool,  // make a query that was stopped early, in place of the usual one
+}
+  where seed is none or joins is not none, "--seed needs --joins",
+    not stopped or joins is none, "--stopped can't be used with --joins"
 
 data RedactOptions {
   out: cli.File,  // the new file to write
@@ -58,6 +61,7 @@ fn sample(options: SampleOptions) -> Capture {
     else fail BadUsage { message: "--revision must be 1 or 2" }
   var made = match options.joins {
     some(joins) => samples.random_joins(revision, joins, options.seed else 0)
+    none if options.stopped => samples.stopped(revision)
     none => samples.refunds(revision)
   }
 

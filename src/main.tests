@@ -3,6 +3,7 @@ import server/scenarios {
   CommandResult, check_all_or_nothing, check_concurrent, read_file_bytes, run_command,
   start_command, write_file,
 }
+import ./plan { Step }
 
 // The machine starts with the sample in `whole`, and with worker 2's section lost in `partial`.
 fn with_tool(scene: fn()) {
@@ -27,6 +28,39 @@ test "sample writes the revision and the workers that were asked for" with scena
     expect wire.decode(contents("old")).missing_workers() == [0, 3]
     expect wire.decode(contents("whole")).revision == :increments
     expect wire.decode(contents("whole")).missing_workers().is_empty()
+  })
+}
+
+// Each worker's number, and the rows, executions and microseconds that its readings come to.
+fn stored_work(saved: Capture, id: Size) -> List<(Int, Int, Int, Int)> {
+  saved.plan.steps[id].workers.map(worker => {
+    total = saved.revision.total(saved.sections[worker].readings[id])
+    (worker, total.rows, total.executions, total.micros)
+  })
+}
+
+test "sample --stopped writes a stopped query, in either revision" with scenarios {
+  revision = each(Revision.all)
+  with_tool(() => {
+    command = "sample --stopped --revision {revision.number}"
+    expect run_command("{command} -o stopped") == CommandResult {}
+    saved = wire.decode(contents("stopped"))
+    expect saved.revision == revision
+    expect saved.names.map(name => "{name.kind.name} {name.text}")
+      == ["table orders, old", "column name", "value O'Brien", "table refunds"]
+    expect saved.plan.steps == [
+      Step { operator: :scan, estimate: 10, names: [0], workers: [1, 2] },
+      Step { operator: :filter, estimate: 10, names: [1, 2], inputs: [0], workers: [1, 2] },
+      Step { operator: :scan, estimate: 50_000, names: [3] },
+      Step { operator: :hash_join, estimate: 20, inputs: [1, 2] },
+    ]
+    expect stored_work(saved, 0) == [(1, 50_000, 0, 900_000), (2, 30_000, 0, 600_000)]
+    expect stored_work(saved, 1) == [(1, 5000, 1, 600), (2, 3000, 0, 400)]
+    expect stored_work(saved, 2) == [(0, 40, 0, 300)]
+    expect stored_work(saved, 3) == [(0, 0, 0, 100)]
+
+    expect run_command("{command} -o lost --without-worker 1") == CommandResult {}
+    expect wire.decode(contents("lost")).missing_workers() == [1]
   })
 }
 
@@ -58,6 +92,10 @@ test "a wrong option is refused, and nothing is written" with scenarios {
   with_tool(() => {
     expect run_command("sample -o new --revision 3") == refusal(2, "--revision must be 1 or 2")
     expect run_command("sample -o new --seed 3") == refusal(2, "--seed needs --joins (see --help)")
+    expect run_command("sample -o new --stopped --joins 2")
+      == refusal(2, "--stopped can't be used with --joins (see --help)")
+    expect run_command("sample -o new --stopped --without-worker 3")
+      == refusal(2, "the sample has no worker 3")
     expect run_command("sample -o new --without-worker 4")
       == refusal(2, "the sample has no worker 4")
     expect read_file_bytes("new") is none

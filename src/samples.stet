@@ -103,6 +103,23 @@ pub fn refunds(revision: Revision) -> Capture {
   query.finish()
 }
 
+// A query that was stopped while both of its scans were running. One had already given far more
+// rows than its estimate, and the other had hardly begun.
+pub fn stopped(revision: Revision) -> Capture {
+  var query = Builder { revision }
+  orders = query.add(:scan, [], [(:table, "orders, old")], 10, [
+    run(1, 50_000, 900_000, executions: 0),
+    run(2, 30_000, 600_000, executions: 0),
+  ])
+  named = query.add(:filter, [orders], [(:column, "name"), (:value, "O'Brien")], 10, [
+    run(1, 5000, 600),
+    run(2, 3000, 400, executions: 0),
+  ])
+  refunded = query.add(:scan, [], [(:table, "refunds")], 50_000, [run(0, 40, 300, executions: 0)])
+  _ = query.add(:hash_join, [named, refunded], [], 20, [run(0, 0, 100, executions: 0)])
+  query.finish()
+}
+
 // Joins tables one after another on four workers. About one join in four reuses an earlier scan,
 // and about one scan in four has a bad estimate, which the joins above it inherit.
 pub fn random_joins(revision: Revision, joins: Size, seed: Int) -> Capture {
