@@ -1,3 +1,5 @@
+import ./counters { Revision }
+import ./samples
 import ./worlds { World }
 
 fn verdict(estimate: Count, rows: Count, executions: Count) -> Miss? {
@@ -27,6 +29,14 @@ test "the largest numbers are compared exactly" {
   most = Int.max_value()
   expect verdict(most, rows: most, executions: most) == Miss { direction: :high, times: most }
   expect verdict(0, rows: most, executions: 1) == Miss { direction: :low, times: most }
+}
+
+test "a stopped query blames the scan that never finished, and not the filter above it" {
+  stopped = samples.stopped(each(Revision.all))
+  findings = find(stopped.plan, Profile(stopped).own, 10)
+  expect findings.map(finding => finding.miss)
+    == [Miss { direction: :low, times: 4000 }, Miss { direction: :low, times: 400 }, none, none]
+  expect findings[0].is_earliest() and findings[1].follows == 0
 }
 
 test "findings match a slow model" (world: World, extra: u8) {
