@@ -25,6 +25,11 @@ pub spec fn Capture.recorded(self, worker: WorkerId, id: StepId, counter: Counte
   @revision.amount(readings, counter)
 }
 
+// Executions are counted as they end, so rows without any came from one that never finished.
+pub spec fn Capture.left_unfinished(self, worker: WorkerId, id: StepId) -> Bool {
+  @recorded(worker, id, :rows) > 0 and @recorded(worker, id, :executions) == 0
+}
+
 pub spec fn Capture.is_work_of(self, id: StepId, work: Work) -> Bool {
   step = @plan.steps.get(id) else return false
   work.is_partial == step.workers.any(worker => not @sections.has(worker))

@@ -1,7 +1,7 @@
 // Which row estimates are badly wrong, and where the mistakes began.
 import ./capture { Capture, Work }
 import ./counters { Count, Counters }
-import ./plan { Plan, Step, StepId }
+import ./plan { Plan, Step, StepId, WorkerId }
 import ./profile { Profile, lost_sections_bound_the_profile }
 
 // How many times too low or too high an estimate has to be, to count as badly wrong.
@@ -117,6 +117,46 @@ fn earliest_beneath(step: Step, findings: [Finding]) -> StepId? {
   }
 
   none
+}
+
+// A step's verdict is true to what each of its workers recorded, whether or not they finished.
+pub proof fn stopped_steps_are_judged_fairly(
+  capture: Capture,
+  own: [Work],
+  factor: Factor,
+  id: StepId,
+) {
+  require id < capture.plan.steps.size, own.size == capture.plan.steps.size
+  require capture.is_work_of(id, own[id])
+
+  spec step = capture.plan.steps[id]
+  spec far_more = factor * max(step.estimate, 1)
+  spec direction = find(capture.plan, own, factor)[id].miss?.direction
+
+  // If every worker that ran the step gave far more rows than estimated, the step is found.
+  claim if step.workers.any(worker => has_run(capture, worker, id))
+      and every worker in step.workers {
+        if has_run(capture, worker, id) { averages_at_least(capture, worker, id, far_more) }
+      } {
+    direction == :low
+  }
+
+  // It's never blamed just because many workers' rows add up.
+  claim if direction == :low {
+    any worker in step.workers { averages_at_least(capture, worker, id, far_more) }
+  }
+
+  claim if step.workers.any(worker => capture.left_unfinished(worker, id)) { direction != :high }
+}
+
+spec fn has_run(capture: Capture, worker: WorkerId, id: StepId) -> Bool {
+  capture.recorded(worker, id, :rows) > 0 or capture.recorded(worker, id, :executions) > 0
+}
+
+// The worker gave this many rows, and this many for each execution that it finished.
+spec fn averages_at_least(capture: Capture, worker: WorkerId, id: StepId, rows: Int) -> Bool {
+  given = capture.recorded(worker, id, :rows)
+  given >= rows and given >= rows * capture.recorded(worker, id, :executions)
 }
 
 // A finding that isn't marked as unconfirmed is the one that the lost sections would have given

@@ -30,6 +30,13 @@ test "both reports match the model where good, bad, whole and partial steps mix"
   for seed in 0..300 { expect_as_modeled(worlds.mixed(seed), factor: 10) }
 }
 
+test "both reports match the model when some workers, or all of them, were stopped" {
+  for seed in 0..100 {
+    expect_as_modeled(worlds.mixed(seed).stopping([1, 2]), factor: 10)
+    expect_as_modeled(worlds.mixed(seed).stopping([0, 1, 2]), factor: 10)
+  }
+}
+
 // Worker 0 runs a step for each of these times, and the last step reads the others.
 fn slowest_of(times: [u32]) -> List<Text> {
   drafts = times.map(micros => Draft {
@@ -182,4 +189,10 @@ test "a missing worker changes no printed figure, rank or verdict that isn't mar
 
 test "the marks are honest where good, bad, whole and partial steps mix" {
   for seed in 0..300 { expect_honest(worlds.mixed(seed), factor: 10) }
+}
+
+test "the marks are honest when some workers were stopped" {
+  for seed in 0..100 {
+    expect_honest(worlds.mixed(seed).stopping([1, 2]), factor: 10)
+  }
 }

@@ -83,8 +83,30 @@ pub fn World.lost_some_of(self, id: StepId) -> Bool {
 }
 
 pub fn World.rows(self, id: StepId) -> Int { @seen(id).sum(burst => Int(burst.rows)) }
-pub fn World.executions(self, id: StepId) -> Int { @seen(id).sum(burst => Int(burst.executions)) }
 pub fn World.micros(self, id: StepId) -> Int { @seen(id).sum(burst => Int(burst.micros)) }
+
+pub fn World.executions(self, id: StepId) -> Int {
+  @seen(id).sum(burst => Int(burst.executions)) + @unfinished(id)
+}
+
+// A worker has one unfinished execution if it gave some rows and finished no execution.
+pub fn World.unfinished(self, id: StepId) -> Int {
+  @workers(id).count(worker => {
+    bursts = @seen(id).filter(burst => burst.worker == worker)
+    bursts.any(burst => burst.rows > 0) and bursts.all(burst => burst.executions == 0)
+  })
+}
+
+// The same world, but these workers were stopped before they finished any execution.
+pub fn World.stopping(take self, workers: [Worker]) -> World {
+  for edit draft in @drafts {
+    for edit burst in draft.bursts {
+      if workers.has(burst.worker) { burst.executions = 0 }
+    }
+  }
+
+  self
+}
 
 pub fn World.ids(self) -> List<StepId> { List.filled_by(@drafts.size, id => id) }
 
@@ -108,6 +130,7 @@ pub fn World.beneath(self, top: StepId) -> Set<StepId> {
 
 pub fn World.is_badly_wrong(self, id: StepId, factor: Int) -> Bool {
   runs = @executions(id)
-  (a, b) = (max(@rows(id), runs), max(Int(@drafts[id].estimate), 1) * runs)
-  runs > 0 and max(a, b) >= factor * min(a, b)
+  (actual, estimated) = (max(@rows(id), runs), max(Int(@drafts[id].estimate), 1) * runs)
+  is_too_high = estimated >= factor * actual and @unfinished(id) == 0
+  runs > 0 and (actual >= factor * estimated or is_too_high)
 }
