@@ -29,7 +29,8 @@ names, its inputs, and the workers that were given it (at least one, in rising o
   read at least once. One that's read more than once is shared.
 
 **Readings.** A reading is three numbers: rows, executions, and microseconds spent in the step
-itself, without its inputs. A worker takes any number of readings of a step, oldest first.
+itself, without its inputs. Executions are counted as they end, so a stopped query can leave rows
+with no executions. A worker takes any number of readings of a step, oldest first.
 
 - In revision 1 each is a running total. None of its numbers goes down, and the last reading counts.
 - In revision 2 each is the increment since the one before, and they're added up.

@@ -1,10 +1,9 @@
 # Notes
 
 ## Open questions
-- **Can a step give rows with no executions?** It could if executions are counted as they end, and
-  the query was stopped. FORMAT.md doesn't say. For now that's accepted and the step isn't judged,
-  so the step above it may be named as the earliest bad estimate. It could count as one execution,
-  or be refused.
+- **Should a step with a missing worker ever be called too high?** That worker may have left an
+  execution unfinished, and nothing in the capture would show it. For now the step is judged by the
+  workers that reported, and the verdict is marked as unconfirmed.
 - **Should printed names be escaped?** Quotes, commas and brackets are printed as they are. So the
   value `a', 'b` looks like two, and a name can imitate a verdict such as `!! 40x too low`. Quoting
   them as SQL does would prevent that, but they'd no longer match the customer's text exactly.
@@ -19,14 +18,21 @@
 5. A step is only named as the start of a bad estimate if nothing beneath it is badly wrong.
 6. A redacted copy gives away no private name, and has the same plan and figures as the original.
 7. A damaged capture is refused and not misread, and no file of mine is ever overwritten.
+8. A step that gave far more rows than estimated is found even if it never finished, and one is
+   never blamed because many workers each left an execution unfinished.
+9. A step with an unfinished execution is never called too high.
 
 ## Other rules
 - A damaged worker's section refuses the whole file, even if it has only lost its last byte.
 - A file that ends exactly between two workers' sections, or just after the plan, can't be told from
   one whose other workers never reported, so it's read with lower bounds.
 - A number that's padded to more than ten bytes is refused as too large.
-- A step with no executions isn't judged. Its rows per execution are shown as `-`, or as `?` if a
-  missing worker may have run it.
+- A worker with no rows and no executions adds no execution, even if it took time.
+- A step with no executions, finished or not, isn't judged. Its rows per execution are shown as `-`,
+  or as `?` if a missing worker may have run it.
+- FORMAT.md's limit of 2^63 is on the stored counters. Unfinished executions may take a step's
+  printed count past it.
+- `sample --stopped` is a wrong option with `--joins`.
 - A shared step's first reader is its lowest-numbered one, which pays for it even if that reader
   never ran.
 - Printed averages, shares and factors are rounded down.

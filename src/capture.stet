@@ -14,7 +14,18 @@ pub data Capture {
 }
 
 // One step's counters, over all of its workers. They're lower bounds if `is_partial`.
-pub data Work { counters: Counters, is_partial: Bool }
+pub data Work {
+  counters: Counters,    // as they were stored, so with only the executions that finished
+  unfinished: Size = 0,  // how many workers left an execution unfinished
+  is_partial: Bool,
+}
+
+// All the executions, finished or not. The finished ones alone may fill an Int.
+pub fn Work.executions(self) -> u64 {
+  claim result == @counters.executions + @unfinished
+
+  u64(@counters.executions) + u64(@unfinished)
+}
 
 // What the capture says that one worker did for one step.
 pub spec fn Capture.recorded(self, worker: WorkerId, id: StepId, counter: Counter) -> Int {
@@ -33,6 +44,7 @@ pub spec fn Capture.left_unfinished(self, worker: WorkerId, id: StepId) -> Bool 
 pub spec fn Capture.is_work_of(self, id: StepId, work: Work) -> Bool {
   step = @plan.steps.get(id) else return false
   work.is_partial == step.workers.any(worker => not @sections.has(worker))
+    and work.unfinished == step.workers.count(worker => @left_unfinished(worker, id))
     and every counter: Counter {
       work.counters.value(counter) == step.workers.sum(worker => @recorded(worker, id, counter))
     }
@@ -57,18 +69,22 @@ pub fn Capture.work(self, id: StepId) -> Work {
   claim if succeeds { @is_work_of(id, result) }
 
   workers = @plan.steps[id].workers
-  var total = Counters {}
+  var total = Counters {}, unfinished = 0
   for at, worker in workers {
     invariant every counter: Counter {
       total.value(counter) == workers[..at].sum(done => @recorded(done, id, counter))
     }
 
+    invariant unfinished == workers[..at].count(done => @left_unfinished(done, id))
+
     section = @sections.get(worker) else continue
     readings = section.readings.get(id) else continue
-    total = total.plus(@revision.total(readings))
+    stored = @revision.total(readings)
+    total = total.plus(stored)
+    if stored.rows > 0 and stored.executions == 0 { unfinished += 1 }
   }
 
-  Work { counters: total, is_partial: workers.any(worker => not @sections.has(worker)) }
+  Work { counters: total, unfinished, is_partial: workers.any(worker => not @sections.has(worker)) }
 }
 
 // This capture is `whole` with any of its sections lost.
@@ -83,6 +99,7 @@ pub spec fn Capture.is_left_of(self, whole: Capture) -> Bool {
 // No counter is above the true one, and if the work isn't marked as partial, it's the true work.
 pub spec fn Work.bounds(self, truth: Work) -> Bool {
   (@is_partial or self == truth)
+    and @unfinished <= truth.unfinished
     and every counter: Counter { @counters.value(counter) <= truth.counters.value(counter) }
 }
 
@@ -95,6 +112,14 @@ pub proof fn lost_sections_give_lower_bounds(
 ) {
   require seen.is_left_of(whole), whole.is_work_of(id, truth), seen.is_work_of(id, found)
   claim found.bounds(truth)
+
+  // Each worker's readings are either all there or all lost.
+  prove every worker in whole.plan.steps[id].workers {
+    every counter: Counter {
+      seen.recorded(worker, id, counter)
+        == if seen.sections.has(worker) { whole.recorded(worker, id, counter) } else { 0 }
+    }
+  }
 }
 
 pub fn Capture.missing_workers(self) -> List<WorkerId> {

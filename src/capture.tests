@@ -39,3 +39,20 @@ test "an idle worker isn't a missing one" {
   seen.sections[2] = Section {}
   expect seen.work(0) == Work { counters: ran(30)[0], is_partial: false }
 }
+
+test "each worker with rows but no executions has one unfinished, whatever the others did" {
+  var seen = Capture { ..parallel_scan(), revision: each(Revision.all) }
+  begun = seen.revision.readings([Counters { rows: 5 }, Counters { rows: 5 }, Counters {}])
+  seen.sections[1].readings[0] = begun
+  expect seen.work(0).unfinished == 1 and seen.work(0).executions() == 2
+  seen.sections[2].readings[0] = begun
+  expect seen.work(0).unfinished == 2 and seen.work(0).executions() == 2
+}
+
+test "a worker that finished an execution, or gave no rows, has none unfinished" {
+  var seen = Capture { ..parallel_scan(), revision: each(Revision.all) }
+  seen.sections[1].readings[0] =
+    seen.revision.readings([Counters { rows: 5 }, Counters { executions: 1 }, Counters { rows: 5 }])
+  seen.sections[2].readings[0] = [Counters { micros: 100 }]
+  expect seen.work(0).unfinished == 0 and seen.work(0).executions() == 1
+}

@@ -1,6 +1,6 @@
 // Which row estimates are badly wrong, and where the mistakes began.
 import ./capture { Capture, Work }
-import ./counters { Count, Counters }
+import ./counters { Count }
 import ./plan { Plan, Step, StepId, WorkerId }
 import ./profile { Profile, lost_sections_bound_the_profile }
 
@@ -12,11 +12,12 @@ pub data Miss { direction: Direction, times: Int }  // `times` is rounded down
 
 // Compares an estimate with the actual rows per execution. Either counts as 1 if it's below 1, so
 // that a lookup which seldom matches isn't called infinitely wrong.
-pub fn judge(estimate: Count, actual: Counters, factor: Factor) -> Miss? {
-  spec promised = max(estimate, 1) * actual.executions
-  spec delivered = max(actual.rows, actual.executions)
-  claim (result?.direction == :low) == (actual.executions > 0 and delivered >= factor * promised)
-  claim (result?.direction == :high) == (actual.executions > 0 and promised >= factor * delivered)
+pub fn judge(estimate: Count, actual: Work, factor: Factor) -> Miss? {
+  spec promised = max(estimate, 1) * actual.executions()
+  spec delivered = max(actual.counters.rows, actual.executions())
+  claim (result?.direction == :low) == (actual.executions() > 0 and delivered >= factor * promised)
+  claim (result?.direction == :high)
+    == (actual.executions() > 0 and actual.unfinished == 0 and promised >= factor * delivered)
   claim if result is some(miss) {
     match miss.direction {
       :low => miss.times == delivered / promised
@@ -25,16 +26,18 @@ pub fn judge(estimate: Count, actual: Counters, factor: Factor) -> Miss? {
   }
 
   // An estimate that's right for each execution is never blamed, however often the step runs.
-  claim if actual.rows == estimate * actual.executions { result is none }
+  claim if actual.counters.rows == estimate * actual.executions() { result is none }
 
-  if actual.executions == 0 { return none }
-  expected = i128(max(estimate, 1)) * actual.executions
-  found = i128(max(actual.rows, actual.executions))
+  executions = i128(actual.executions())
+  if executions == 0 { return none }
+  expected = i128(max(estimate, 1)) * executions
+  found = max(i128(actual.counters.rows), executions)
   if found / expected >= factor {
     return Miss { direction: :low, times: Int(found / expected) }
   }
 
-  if expected / found >= factor {
+  // An execution that never finished might have gone on to give more rows.
+  if actual.unfinished == 0 and expected / found >= factor {
     return Miss { direction: :high, times: Int(expected / found) }
   }
 
@@ -57,9 +60,7 @@ pub spec fn Finding.is_clean(self) -> Bool { @miss is none and @follows is none 
 pub fn find(plan: Plan, own: [Work], factor: Factor) -> List<Finding> {
   require own.size == plan.steps.size
   claim result.size == plan.steps.size
-  claim every id, step in plan.steps {
-    result[id].miss == judge(step.estimate, own[id].counters, factor)
-  }
+  claim every id, step in plan.steps { result[id].miss == judge(step.estimate, own[id], factor) }
 
   // So a miss is called earliest exactly when there's no other at any depth beneath it.
   claim every id, step in plan.steps {
@@ -98,7 +99,7 @@ pub fn find(plan: Plan, own: [Work], factor: Factor) -> List<Finding> {
   var findings = List<Finding>()
   for id, step in plan.steps {
     findings.push(Finding {
-      miss: judge(step.estimate, own[id].counters, factor),
+      miss: judge(step.estimate, own[id], factor),
       follows: earliest_beneath(step, findings),
       is_unconfirmed: own[id].is_partial
         or step.inputs.any(input => findings[input].is_unconfirmed),
@@ -147,6 +148,29 @@ pub proof fn stopped_steps_are_judged_fairly(
   }
 
   claim if step.workers.any(worker => capture.left_unfinished(worker, id)) { direction != :high }
+
+  average_is_among_workers(capture, step.workers, id, far_more)
+}
+
+// The average over several workers is no lower than all of theirs, and no higher.
+proof fn average_is_among_workers(capture: Capture, workers: [WorkerId], id: StepId, rows: Int) {
+  require rows > 0
+
+  spec given = workers.sum(worker => capture.recorded(worker, id, :rows))
+  spec executions = workers.sum(worker => capture.recorded(worker, id, :executions))
+    + workers.count(worker => capture.left_unfinished(worker, id))
+  claim (executions > 0) == workers.any(worker => has_run(capture, worker, id))
+  claim given >= rows * executions or any worker in workers {
+    has_run(capture, worker, id) and not averages_at_least(capture, worker, id, rows)
+  }
+
+  claim given < rows * executions
+    or given == executions == 0
+    or any worker in workers { averages_at_least(capture, worker, id, rows) }
+
+  if workers.size > 0 {
+    average_is_among_workers(capture, workers[..workers.size - 1], id, rows)
+  }
 }
 
 spec fn has_run(capture: Capture, worker: WorkerId, id: StepId) -> Bool {

@@ -1,9 +1,13 @@
-import ./counters { Revision }
+import ./counters { Counters, Revision }
 import ./samples
 import ./worlds { World }
 
-fn verdict(estimate: Count, rows: Count, executions: Count) -> Miss? {
-  judge(estimate, Counters { rows, executions }, 10)
+fn verdict(estimate: Count, rows: Count, executions: Count, unfinished: Size = 0) -> Miss? {
+  judge(
+    estimate,
+    Work { counters: Counters { rows, executions }, unfinished, is_partial: false },
+    10,
+  )
 }
 
 test "a repeated step is judged by one execution" {
@@ -23,6 +27,16 @@ test "less than a row counts as one, and a step that never ran isn't judged" {
   expect verdict(0, rows: 9, executions: 1) is none
   expect verdict(500, rows: 0, executions: 1) == Miss { direction: :high, times: 500 }
   expect verdict(500, rows: 0, executions: 0) is none
+}
+
+test "each unfinished execution is divided by" {
+  expect verdict(10, rows: 640, executions: 0, unfinished: 64) is none
+  expect verdict(5, rows: 150, executions: 1, unfinished: 2) == Miss { direction: :low, times: 10 }
+  expect verdict(5, rows: 149, executions: 1, unfinished: 2) is none
+}
+
+test "one unfinished execution keeps a step from being too high, however many finished" {
+  expect verdict(500, rows: 1, executions: each(0, 1, 1000, Int.max_value()), unfinished: 1) is none
 }
 
 test "the largest numbers are compared exactly" {

@@ -17,10 +17,10 @@ pub fn verdict(text: Str, is_unconfirmed: Bool) -> Text {
   if is_unconfirmed { "{text} (unconfirmed)" } else { text }
 }
 
-pub fn count(number: Count, is_partial: Bool) -> Text {
+pub fn count(number: u64, is_partial: Bool) -> Text {
   claim result.starts_with(">=") == is_partial
 
-  bound(number.with_commas(), is_partial)
+  bound("{number}".with_commas(), is_partial)
 }
 
 pub fn milliseconds(micros: Count, is_partial: Bool) -> Text {
@@ -32,13 +32,12 @@ pub fn milliseconds(micros: Count, is_partial: Bool) -> Text {
 pub fn rows_per_execution(work: Work) -> Text {
   claim (result.starts_with("~") or result == "?") == work.is_partial
 
-  Work { counters: actual, is_partial } = work
-  if actual.executions == 0 {
-    return if is_partial { "?" } else { "-" }
+  if work.executions() == 0 {
+    return if work.is_partial { "?" } else { "-" }
   }
 
-  tenths = i128(actual.rows % actual.executions) * 10 / actual.executions
-  ratio("{(actual.rows / actual.executions).with_commas()}.{tenths}", is_partial)
+  tenths = i128(work.counters.rows) * 10 / work.executions()
+  ratio("{Int(tenths / 10).with_commas()}.{tenths % 10}", work.is_partial)
 }
 
 pub fn share(micros: Count, whole: Total) -> Text {

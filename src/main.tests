@@ -261,6 +261,15 @@ test "a redacted copy has no private name, and shows the same plan and figures" 
   })
 }
 
+test "a redacted copy of a stopped query keeps the readings as they were stored" with scenarios {
+  revision = each(Revision.all)
+  with_tool(() => {
+    write_file("stopped", wire.encode(samples.stopped(revision)))
+    expect run_command("redact stopped -o safe") == CommandResult {}
+    expect wire.decode(contents("safe")).sections == samples.stopped(revision).sections
+  })
+}
+
 test "a file that can't be read or understood is refused" with scenarios {
   command = each("show", "estimates", "redact -o new")
   with_tool(() => {

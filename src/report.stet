@@ -69,7 +69,7 @@ fn Report.evidence(self, id: StepId) -> Text {
 
   own = @profile.own[id]
   estimate = @capture.plan.steps[id].estimate.with_commas()
-  executions = figures.count(own.counters.executions, own.is_partial)
+  executions = figures.count(own.executions(), own.is_partial)
   "rows per execution: {estimate} estimated, {figures.rows_per_execution(own)} actual; executions: {executions}"
 }
 
@@ -127,8 +127,8 @@ fn Report.row(self, id: StepId, take step: Text) -> List<Text> {
   [
     figures.milliseconds(total.micros, total.is_partial),
     figures.milliseconds(own.counters.micros, own.is_partial),
-    figures.count(own.counters.rows, own.is_partial),
-    figures.count(own.counters.executions, own.is_partial),
+    figures.count(u64(own.counters.rows), own.is_partial),
+    figures.count(own.executions(), own.is_partial),
     figures.rows_per_execution(own),
     @capture.plan.steps[id].estimate.with_commas(),
     step,

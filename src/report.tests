@@ -1,3 +1,4 @@
+import ./counters { Counters }
 import ./model { Model }
 import ./samples
 import ./worlds { Burst, Draft, Worker, World }
@@ -35,6 +36,12 @@ test "both reports match the model when some workers, or all of them, were stopp
     expect_as_modeled(worlds.mixed(seed).stopping([1, 2]), factor: 10)
     expect_as_modeled(worlds.mixed(seed).stopping([0, 1, 2]), factor: 10)
   }
+}
+
+test "an unfinished execution is counted even on top of the most that a capture can store" {
+  var stopped = samples.stopped(:increments)
+  stopped.sections[1].readings[1] = [Counters { executions: Int.max_value() }]
+  expect Report(stopped, 10).row(1, "")[2..5] == ["3,000", "9,223,372,036,854,775,808", "0.0"]
 }
 
 // Worker 0 runs a step for each of these times, and the last step reads the others.
