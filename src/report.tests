@@ -8,6 +8,12 @@ expect shown(Name { kind: :table, text: "x" + "é".repeat(64) }) == "x" + "é".r
 expect shown(Name { kind: :table, text: "x".repeat(128) }) == "x".repeat(128)
 expect shown(Name { kind: :table, text: "x".repeat(129) }) == "x".repeat(128) + "…"
 
+test "one value doesn't print as two" {
+  var seen = samples.stopped(:increments)
+  seen.names[0] = Name { kind: :value, text: "a', 'b" }
+  expect Report(seen, 10).label(0) == "#0 Scan ['a'', ''b']"
+}
+
 test "neither report prints a name's escape codes, or the whole of a long one" {
   var hostile = samples.refunds(:increments)
   for edit name in hostile.names { name.text = "\u{1b}[2J\n" + "x".repeat(200) }
