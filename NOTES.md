@@ -4,9 +4,8 @@
 - **Should a step with a missing worker ever be called too high?** That worker may have left an
   execution unfinished, and nothing in the capture would show it. For now the step is judged by the
   workers that reported, and the verdict is marked as unconfirmed.
-- **Should printed names be escaped?** Quotes, commas and brackets are printed as they are. So the
-  value `a', 'b` looks like two, and a name can imitate a verdict such as `!! 40x too low`. Quoting
-  them as SQL does would prevent that, but they'd no longer match the customer's text exactly.
+- **Should characters that only look like a comma, a bracket or a quote cause quoting?** For now
+  they don't, so a name with `，` or `］` prints bare, and could mislead at a glance.
 
 ## Rules that must always hold
 1. A shared step's work is counted exactly once in the totals.
@@ -21,6 +20,7 @@
 8. A step that gave far more rows than estimated is found even if it never finished, and one is
    never blamed because many workers each left an execution unfinished.
 9. A step with an unfinished execution is never called too high.
+10. I can always tell where each printed name ends, so none passes for two names or for a verdict.
 
 ## Other rules
 - A damaged worker's section refuses the whole file, even if it has only lost its last byte.
@@ -41,7 +41,8 @@
   bounds.
 - A later bad estimate names one of the earliest beneath it: the one found through its first input
   that has any.
-- A printed name is cut after 128 bytes, and its control characters are replaced.
+- A printed name is cut after 128 bytes, and its control characters are replaced. Quoting goes by
+  what's left, and the `…` that marks a cut is inside any quotes.
 - The tree is indented to 40 levels. Deeper lines give their depth as a number.
 - A report's size isn't limited.
 - Replacements agree only within one redacted copy.

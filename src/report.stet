@@ -11,6 +11,7 @@ import ./profile { Profile }
 
 const slowest_shown = 5
 const name_bytes_shown = 128
+const name_delimiters = ascii_set(",[]'\"")
 
 pub type Report { capture: Capture, profile: Profile, factor: Factor, findings: List<Finding> }
   claim @capture.plan.steps.size == @profile.own.size == @profile.totals.size == @findings.size
@@ -172,12 +173,16 @@ fn Report.label(self, id: StepId) -> Text {
   "#{id} {step.operator.title} [{step.names.map(name => shown(@capture.name(name))).join(", ")}]"
 }
 
-// Names come from customers, so they may be very long or hold a terminal's escape codes.
+// Names come from customers, so they may be very long, hold a terminal's escape codes or imitate
+// the text around them. Quoting comes last, so that a cut can't split a doubled quote.
 fn shown(name: Name) -> Text {
   var text = printf.replace_control_chars(name.text.first_bytes(name_bytes_shown))
   if name.text.size > name_bytes_shown { text += "…" }
-  if name.kind is :value { "'{text}'" } else { text }
+  if name.kind is :value { return quoted(text, "'") }
+  if text.find_in(name_delimiters) is none { text } else { quoted(text, "\"") }
 }
+
+fn quoted(text: Str, quote: Str) -> Text { "{quote}{text.replace(quote, quote + quote)}{quote}" }
 
 fn Report.miss(self, id: StepId) -> Text? {
   require id < @capture.plan.steps.size

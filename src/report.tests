@@ -8,6 +8,19 @@ expect shown(Name { kind: :table, text: "x" + "é".repeat(64) }) == "x" + "é".r
 expect shown(Name { kind: :table, text: "x".repeat(128) }) == "x".repeat(128)
 expect shown(Name { kind: :table, text: "x".repeat(129) }) == "x".repeat(128) + "…"
 
+test "only the kind of quote that's around a name is doubled" {
+  expect shown(Name { kind: :value, text: `it's "a", [b]` }) == `'it''s "a", [b]'`
+  expect shown(Name { kind: :builtin, text: `it's "a", [b]` }) == `"it's ""a"", [b]"`
+}
+
+test "quoting goes by what's left of a long name" {
+  start = "x".repeat(127)
+  expect shown(Name { kind: :table, text: "{start}x," }) == "{start}x…"
+  expect shown(Name { kind: :table, text: "{start},x" }) == "\"{start},…\""
+  expect shown(Name { kind: :value, text: "{start}'" }) == "'{start}'''"
+  expect shown(Name { kind: :value, text: "{start}''" }) == "'{start}''…'"
+}
+
 test "one value doesn't print as two" {
   var seen = samples.stopped(:increments)
   seen.names[0] = Name { kind: :value, text: "a', 'b" }
@@ -19,7 +32,7 @@ test "neither report prints a name's escape codes, or the whole of a long one" {
   for edit name in hostile.names { name.text = "\u{1b}[2J\n" + "x".repeat(200) }
   printed = Report(hostile, 10)
   text = each(printed.annotated_plan(), printed.bad_estimates())
-  expect text.contains("#7 Scan [\u{fffd}[2J\u{fffd}{"x".repeat(123)}…]")
+  expect text.contains("#7 Scan [\"\u{fffd}[2J\u{fffd}{"x".repeat(123)}…\"]")
   expect not text.contains("\u{1b}") and not text.contains("x".repeat(124))
 }
 
