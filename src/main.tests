@@ -261,6 +261,88 @@ test "a redacted copy has no private name, and shows the same plan and figures" 
   })
 }
 
+const stopped_plan = """
+  4 steps, 3 workers, revision 2 (increments)
+
+   Total ms     Own ms    Rows  Execs  Rows/exec  Estimate  Step
+  1,501.400      0.100       0      0          -        20  #3 Hash join
+  1,501.000      1.000   8,000      2    4,000.0        10  ├─ #1 Filter [name, 'O''Brien']  ! 400x too low
+  1,500.000  1,500.000  80,000      2   40,000.0        10  │  └─ #0 Scan ["orders, old"]  !! 4,000x too low
+      0.300      0.300      40      1       40.0    50,000  └─ #2 Scan [refunds]
+
+  !! is an earliest bad estimate, and ! is one that has another beneath it.
+
+  Time over all workers: 1,501.400 ms
+     Own ms  Share  Slowest steps
+  1,500.000  99.9%  #0 Scan ["orders, old"]
+      1.000   0.0%  #1 Filter [name, 'O''Brien']
+      0.300   0.0%  #2 Scan [refunds]
+      0.100   0.0%  #3 Hash join
+
+  """
+
+const stopped_estimates = """
+  Earliest estimates that are off by 10x or more:
+    #0 Scan ["orders, old"]: 4,000x too low
+      rows per execution: 10 estimated, 40,000.0 actual; executions: 2
+
+  Later ones, which may have inherited the mistake:
+    #1 Filter [name, 'O''Brien']: 400x too low, after #0
+
+  """
+
+test "both reports count a stopped query's unfinished executions, and quote its names"
+    with scenarios {
+  with_tool(() => {
+    expect run_command("sample --stopped -o stopped") == CommandResult {}
+    expect run_command("show stopped") == CommandResult { stdout: stopped_plan }
+    expect run_command("estimates stopped") == CommandResult { stdout: stopped_estimates }
+  })
+}
+
+const stopped_partial_estimates = """
+  No section from worker 1: >= marks a lower bound, and ~ could go either way.
+  Earliest estimates that are off by 10x or more:
+    #0 Scan ["orders, old"]: ~3,000x too low (unconfirmed)
+      rows per execution: 10 estimated, ~30,000.0 actual; executions: >=1
+
+  Later ones, which may have inherited the mistake:
+    #1 Filter [name, 'O''Brien']: ~300x too low (unconfirmed), after #0
+
+  """
+
+const stopped_redacted_plan = """
+  4 steps, 3 workers, revision 1 (running totals)
+  No section from worker 1: >= marks a lower bound, and ~ could go either way.
+
+   Total ms     Own ms      Rows  Execs  Rows/exec  Estimate  Step
+  >=600.800      0.100         0      0          -        20  #3 Hash join
+  >=600.400    >=0.400   >=3,000    >=1   ~3,000.0        10  ├─ #1 Filter [column_1, 'value_2']  ! ~300x too low (unconfirmed)
+  >=600.000  >=600.000  >=30,000    >=1  ~30,000.0        10  │  └─ #0 Scan [table_0]  !! ~3,000x too low (unconfirmed)
+      0.300      0.300        40      1       40.0    50,000  └─ #2 Scan [table_3]
+
+  !! is an earliest bad estimate, and ! is one that has another beneath it.
+
+  Time over all workers: >=600.800 ms
+     Own ms   Share  Slowest steps (unconfirmed)
+  >=600.000  ~99.8%  #0 Scan [table_0]
+    >=0.400   ~0.0%  #1 Filter [column_1, 'value_2']
+      0.300   ~0.0%  #2 Scan [table_3]
+      0.100   ~0.0%  #3 Hash join
+
+  """
+
+test "a stopped query is judged in revision 1, without a worker, and once it's redacted"
+    with scenarios {
+  with_tool(() => {
+    expect run_command("sample --stopped --revision 1 --without-worker 1 -o old")
+      == CommandResult {}
+    expect run_command("estimates old") == CommandResult { stdout: stopped_partial_estimates }
+    expect run_command("redact old -o safe") == CommandResult {}
+    expect run_command("show safe") == CommandResult { stdout: stopped_redacted_plan }
+  })
+}
+
 test "a redacted copy of a stopped query keeps the readings as they were stored" with scenarios {
   revision = each(Revision.all)
   with_tool(() => {

@@ -32,9 +32,9 @@ def section(letter, body):
 
 
 # Each step is (inputs, workers). It's expected to give 1 row, and in each worker it gives 20, in 1 ms.
-def capture(revision, steps):
-    second = [20, 1, 1000] if revision == 1 else [15, 0, 600]
-    readings = listed([b"".join(map(number, reading)) for reading in ([5, 1, 400], second)])
+def capture(revision, steps, finished):
+    second = [20, finished, 1000] if revision == 1 else [15, 0, 600]
+    readings = listed([b"".join(map(number, reading)) for reading in ([5, finished, 400], second)])
     plan, by_worker = [], {}
     for step, (inputs, workers) in enumerate(steps):
         plan.append(number(11) + number(1) + numbers([0]) + numbers(inputs) + numbers(workers))
@@ -56,10 +56,11 @@ shapes = {
     "self-joins": (1, [([], [0])] + [([step, step], [0]) for step in range(SIZE)]),
     "wide": (2, [([], [step]) for step in range(SIZE)] + [(range(SIZE), [0])]),
     "many-workers": (2, [([], range(SIZE + 1))]),
+    "many-stopped-workers": (2, [([], range(SIZE + 1))]),
 }
 for name, (revision, steps) in shapes.items():
     with open(name, "wb") as file:
-        file.write(capture(revision, steps))
+        file.write(capture(revision, steps, finished=0 if "stopped" in name else 1))
     shown = run("show", name)
     assert f"Time over all workers: {SIZE + 1:,}.000 ms\n".encode() in shown, name
     leaves = sum(1 for inputs, _ in steps if not inputs)
