@@ -152,7 +152,7 @@ pub proof fn stopped_steps_are_judged_fairly(
   average_is_among_workers(capture, step.workers, id, far_more)
 }
 
-// The average over several workers is no lower than all of theirs, and no higher.
+// The workers' combined rows per execution lie between the lowest and the highest of their own.
 proof fn average_is_among_workers(capture: Capture, workers: [WorkerId], id: StepId, rows: Int) {
   require rows > 0
 
