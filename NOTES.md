@@ -1,11 +1,9 @@
 # Notes
 
 ## Open questions
-- **Should a step with a missing worker ever be called too high?** That worker may have left an
-  execution unfinished, and nothing in the capture would show it. For now the step is judged by the
-  workers that reported, and the verdict is marked as unconfirmed.
-- **Should characters that only look like a comma, a bracket or a quote cause quoting?** For now
-  they don't, so a name with `，` or `］` prints bare, and could mislead at a glance.
+- **Should `compare` say when a partner's bad estimate was only a later one?** `estimates` follows
+  such a verdict with `, after #1`. For now `compare` gives just the verdict, as in
+  `before: 40x too low`, so it reads the same whether or not the mistake began at that step.
 
 ## Rules that must always hold
 1. A shared step's work is counted exactly once in the totals.
@@ -21,6 +19,12 @@
    never blamed because many workers each left an execution unfinished.
 9. A step with an unfinished execution is never called too high.
 10. I can always tell where each printed name ends, so none passes for two names or for a verdict.
+11. In a comparison, every step of each capture counts exactly once, so the listed changes add up to
+    the change in total time.
+12. A change that a missing worker could alter is marked, and `>=` and `<=` are never on the wrong
+    side of the truth.
+13. A pair redacted with `--like` compares just as the originals do, but for the names, and gives
+    away no private name.
 
 ## Other rules
 - A damaged worker's section refuses the whole file, even if it has only lost its last byte.
@@ -32,7 +36,11 @@
   or as `?` if a missing worker may have run it.
 - FORMAT.md's limit of 2^63 is on the stored counters. Unfinished executions may take a step's
   printed count past it.
-- `sample --stopped` is a wrong option with `--joins`.
+- A step with a missing worker is judged by the workers that reported, so it can be called too high,
+  unconfirmed.
+- Any two of `sample`'s `--joins`, `--stopped` and `--fast` are a wrong option together.
+- `sample --fast` is the usual sample with `Napier` for `Wellington`, and these divided by 40 for
+  each worker, rounded down: the rows of #1 to #5, the times of #2 to #5, and the executions of #2.
 - A shared step's first reader is its lowest-numbered one, which pays for it even if that reader
   never ran.
 - Printed averages, shares and factors are rounded down.
@@ -43,6 +51,15 @@
   that has any.
 - A printed name is cut after 128 bytes, and its control characters are replaced. Quoting goes by
   what's left, and the `…` that marks a cut is inside any quotes.
+- Characters that only look like a comma, a bracket or a quote cause no quoting.
 - The tree is indented to 40 levels. Deeper lines give their depth as a number.
 - A report's size isn't limited.
-- Replacements agree only within one redacted copy.
+- `compare` goes by a name's kind and whole text, even where two names print the same. Values play
+  no part in pairing, and nor does how many there are or where they stand among the other names.
+- In each round of pairing, the lowest numbers pair first.
+- `compare` lists an unpaired step even if it took no time. Equal changes go by AFTER's numbers, and
+  then come the steps that are only in BEFORE, by theirs.
+- `compare` and `redact --like` check all of BEFORE before they read AFTER. If either is refused,
+  the error names it, the exit code is `show`'s, and nothing is printed or written.
+- With `--like`, a private name that BEFORE also has gets the replacement that plain `redact BEFORE`
+  gives it. Any other is numbered by its place in AFTER's pool plus the size of BEFORE's pool.
