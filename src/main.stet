@@ -35,9 +35,11 @@ data SampleOptions {
   joins: Size?,  // make a random plan with this many joins, in place of the usual one
   seed: Int?,  // choose another random plan
   stopped: Bool,  // make a query that was stopped early, in place of the usual one
+  fast: Bool,  // make a fast run of the usual query, to compare it with
 }
   where seed is none or joins is not none, "--seed needs --joins",
-    not stopped or joins is none, "--stopped can't be used with --joins"
+    not stopped or joins is none, "--stopped can't be used with --joins",
+    not fast or (joins is none and not stopped), "--fast can't be used with --joins or --stopped"
 
 data RedactOptions {
   out: cli.File,  // the new file to write
@@ -62,6 +64,7 @@ fn sample(options: SampleOptions) -> Capture {
   var made = match options.joins {
     some(joins) => samples.random_joins(revision, joins, options.seed else 0)
     none if options.stopped => samples.stopped(revision)
+    none if options.fast => samples.fast(revision)
     none => samples.refunds(revision)
   }
 

@@ -64,6 +64,27 @@ test "sample --stopped writes a stopped query, in either revision" with scenario
   })
 }
 
+test "sample --fast writes the usual query with less work, in either revision" with scenarios {
+  revision = each(Revision.all)
+  with_tool(() => {
+    command = "sample --fast --revision {revision.number}"
+    expect run_command("{command} -o fast") == CommandResult {}
+    (saved, usual) = (wire.decode(contents("fast")), wire.decode(contents("whole")))
+    expect saved.revision == revision and saved.plan.steps == usual.plan.steps
+    expect saved.names.map(name => (name.kind, name.text))
+      == usual.names.map(name => (name.kind, name.text.replace("Wellington", "Napier")))
+    expect stored_work(saved, 1) == [(1, 20, 1, 9100), (2, 19, 1, 8800), (3, 20, 1, 8900)]
+    expect stored_work(saved, 2) == [(1, 103, 20, 10_050), (2, 97, 19, 9287), (3, 105, 20, 9882)]
+    expect stored_work(saved, 3) == [(1, 103, 1, 130), (2, 97, 1, 122), (3, 105, 1, 127)]
+    expect stored_work(saved, 4) == [(0, 306, 1, 365)]
+    expect stored_work(saved, 5) == [(0, 306, 1, 557)]
+    for id in [0, 6, 7, 8, 9, 10] { expect stored_work(saved, id) == stored_work(usual, id) }
+
+    expect run_command("{command} -o lost --without-worker 1") == CommandResult {}
+    expect wire.decode(contents("lost")).missing_workers() == [1]
+  })
+}
+
 test "a seed chooses a random sample" with scenarios {
   with_tool(() => {
     for (name, seed) in [("a", 1), ("b", 1), ("c", 2)] {
@@ -94,6 +115,11 @@ test "a wrong option is refused, and nothing is written" with scenarios {
     expect run_command("sample -o new --seed 3") == refusal(2, "--seed needs --joins (see --help)")
     expect run_command("sample -o new --stopped --joins 2")
       == refusal(2, "--stopped can't be used with --joins (see --help)")
+    for other in ["--joins 2", "--stopped"] {
+      expect run_command("sample -o new --fast {other}")
+        == refusal(2, "--fast can't be used with --joins or --stopped (see --help)")
+    }
+
     expect run_command("sample -o new --stopped --without-worker 3")
       == refusal(2, "the sample has no worker 3")
     expect run_command("sample -o new --without-worker 4")

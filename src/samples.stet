@@ -36,14 +36,17 @@ fn Builder.add(
 
   @steps.push(step)
   for one in runs {
-    readings = @revision.readings(in_two_parts(one.counters)) catch _ {
-      panic("the parts of a count add up to that count")
-    }
-
+    readings = as_readings(@revision, one.counters)
     @sections.get_or_insert(one.worker, Section {}).readings[id] = readings
   }
 
   id
+}
+
+fn as_readings(revision: Revision, work: Counters) -> List<Counters> {
+  revision.readings(in_two_parts(work)) catch _ {
+    panic("the parts of a count add up to that count")
+  }
 }
 
 // With a single reading, the two revisions would store the same numbers.
@@ -101,6 +104,26 @@ pub fn refunds(revision: Revision) -> Capture {
   larger = query.add(:nested_loop, [average, matched], [(:column, "price")], 80, [run(0, 130, 900)])
   _ = query.add(:sort, [larger], [(:function, "fraud_score")], 80, [run(0, 130, 2400)])
   query.finish()
+}
+
+// The same query for a town with a fortieth of the customers, which is what the planner expected.
+pub fn fast(revision: Revision) -> Capture {
+  var query = refunds(revision)
+  for edit name in query.names {
+    if name.text == "Wellington" { name.text = "Napier" }
+  }
+
+  for _, edit section in query.sections {
+    for id, edit readings in section.readings {
+      var work = revision.total(readings) catch _ { panic("a sample's readings are valid") }
+      if id is 1..=5 { work.rows /= 40 }
+      if id is 2..=5 { work.micros /= 40 }
+      if id == 2 { work.executions /= 40 }
+      readings = as_readings(revision, work)
+    }
+  }
+
+  query
 }
 
 // A query that was stopped while both of its scans were running. One had already given far more
