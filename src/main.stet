@@ -42,7 +42,8 @@ data SampleOptions {
     not fast or (joins is none and not stopped), "--fast can't be used with --joins or --stopped"
 
 data RedactOptions {
-  out: cli.File,  // the new file to write
+  out: cli.File,    // the new file to write
+  like: cli.File?,  // agree with the redacted copy of this original, so the two can be compared
 }
 
 Command is cli.Cli
@@ -51,8 +52,24 @@ ReportOptions is cli.Cli
 SampleOptions is cli.Cli { out as "-o --out" }
 
 data BadUsage { message: Text }
+data Damaged { file: cli.File, message: Text }
 
 fn load(file: cli.File) -> Capture { wire.decode(io.read(file.path())) }
+
+// A command that reads two captures checks all of each as it's read, and says which is damaged.
+fn load_one_of_two(file: cli.File) -> Capture {
+  {
+    loaded = load(file)
+    _ = Profile(loaded)
+    loaded
+  } catch failure {
+    match failure {
+      wire.Unreadable(e) => fail Damaged { file, message: e.message() }
+      BadReadings(e) => fail Damaged { file, message: e.message }
+      io.Error(e) => fail e
+    }
+  }
+}
 
 fn save(capture: Capture, out: cli.File) { io.save_new(out.path(), wire.encode(capture)) }
 
@@ -84,11 +101,22 @@ fn save_redacted(file: cli.File, out: cli.File) {
   save(redact.without_private_names(original), out)
 }
 
+fn save_redacted_like(file: cli.File, like: cli.File, out: cli.File) {
+  before = load_one_of_two(like)
+  save(redact.without_private_names(load_one_of_two(file), before.names), out)
+}
+
 fn run(command: Command) {
-  // All that `redact` ever saves is the redacted form of the capture that it read.
+  // All that `redact` ever saves is the redacted form of a capture that it read.
   claim before io.save_new(_, bytes) {
     command is :sample(_) or any load(_) returned original {
-      bytes == wire.encode(redact.without_private_names(original))
+      if command is :redact(_, options) and options.like is not none {
+        any load(_) returned before {
+          bytes == wire.encode(redact.without_private_names(original, before.names))
+        }
+      } else {
+        bytes == wire.encode(redact.without_private_names(original))
+      }
     }
   }
 
@@ -96,7 +124,10 @@ fn run(command: Command) {
     :sample(options) => save(sample(options), options.out)
     :show(file, options) => print(Report(load(file), options.factor).annotated_plan())
     :estimates(file, options) => print(Report(load(file), options.factor).bad_estimates())
-    :redact(file, options) => save_redacted(file, options.out)
+    :redact(file, options) => match options.like {
+      some(like) => save_redacted_like(file, like, options.out)
+      none => save_redacted(file, options.out)
+    }
   }
 }
 
@@ -113,6 +144,7 @@ fn main() -> u8 {
     return match failure {
       wire.Unreadable(e) => refuse(1, e.message())
       BadReadings(e) => refuse(1, e.message)
+      Damaged(e) => io.report(1, "planread: {e.file}: {system.unquoted_line(e.message)}")
       BadUsage(e) => refuse(2, e.message)
       io.Error(e) => io.report(3, "planread: {e}")
     }

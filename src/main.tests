@@ -130,7 +130,7 @@ test "a wrong option is refused, and nothing is written" with scenarios {
 }
 
 test "no command overwrites a file" with scenarios {
-  command = each("sample", "redact whole", "redact partial")
+  command = each("sample", "redact whole", "redact partial", "redact whole --like partial")
   with_tool(() => {
     before = contents("partial")
     expect run_command("{command} -o partial") == refusal(3, "\"partial\": it already exists")
@@ -378,22 +378,64 @@ test "a redacted copy of a stopped query keeps the readings as they were stored"
   })
 }
 
+test "redact --like gives shared names BEFORE's replacements, and the others new ones"
+    with scenarios {
+  with_tool(() => {
+    expect run_command("sample --stopped -o stopped") == CommandResult {}
+    expect run_command("redact stopped --like whole -o safe") == CommandResult {}
+    saved = wire.decode(contents("safe"))
+    expect saved.names.map(name => name.text) == ["table_13", "column_14", "value_15", "table_10"]
+    expect wire.encode(Capture { ..saved, names: samples.stopped(:increments).names })
+      == contents("stopped")
+
+    expect run_command("redact whole -o plain") == CommandResult {}
+    expect run_command("redact whole --like whole -o same") == CommandResult {}
+    expect contents("same") == contents("plain")
+  })
+}
+
+fn write_damaged_files() {
+  write_file("text", "hello")
+  write_file("cut", contents("whole")[..20])
+
+  // The sample's increments shrink, so they can't be running totals.
+  write_file("mislabeled", wire.encode(Capture {
+    ..samples.refunds(:increments),
+    revision: :running_totals,
+  }))
+}
+
 test "a file that can't be read or understood is refused" with scenarios {
   command = each("show", "estimates", "redact -o new")
   with_tool(() => {
-    write_file("text", "hello")
-    write_file("cut", contents("whole")[..20])
-
-    // The sample's increments shrink, so they can't be running totals.
-    write_file("mislabeled", wire.encode(Capture {
-      ..samples.refunds(:increments),
-      revision: :running_totals,
-    }))
-
+    write_damaged_files()
     expect run_command("{command} text") == refusal(1, "this isn't a plan capture")
     expect run_command("{command} cut") == refusal(1, "section at byte 11: it's cut short")
     expect run_command("{command} mislabeled") == refusal(1, "a running total goes down")
     expect run_command("{command} absent") == refusal(3, "\"absent\": no such file or folder")
+    expect read_file_bytes("new") is none
+  })
+}
+
+const refusals: List<(Text, u8, Text)> = [
+  ("text", 1, "text: this isn't a plan capture"),
+  ("cut", 1, "cut: section at byte 11: it's cut short"),
+  ("mislabeled", 1, "mislabeled: a running total goes down"),
+  ("absent", 3, "\"absent\": no such file or folder"),
+]
+
+test "of two files, the one that's refused is named, and BEFORE is checked first" with scenarios {
+  command = "redact AFTER --like BEFORE -o new"
+  with_tool(() => {
+    write_damaged_files()
+    for (bad, exit_code, message) in refusals {
+      expected = refusal(exit_code, message)
+      expect run_command(command.replace("BEFORE", "whole").replace("AFTER", bad)) == expected
+      for after in ["whole", "text", "mislabeled", "absent"] {
+        expect run_command(command.replace("BEFORE", bad).replace("AFTER", after)) == expected
+      }
+    }
+
     expect read_file_bytes("new") is none
   })
 }

@@ -11,3 +11,19 @@ pub table Kind | code: Int | is_private: Bool {
 }
 
 pub data Name { kind: Kind, text: Text }
+
+// Gives each name in `pool` a number that can be compared with the places in `other`. A name that's
+// there too gets its place there, and the rest get numbers past its end.
+pub fn numbered_like(pool: [Name], other: [Name]) -> List<Int> {
+  claim result.size == pool.size
+  claim every id, name in pool { result[id] == (other.find(name) else other.size + id) }
+
+  var places = Map<Name, Int>()
+  for id, name in other {
+    invariant every known: Name { places.get(known) == other[..id].find(known) }
+
+    if not places.has(name) { places[name] = id }
+  }
+
+  List.filled_by(pool.size, id => places.get(pool[id]) else other.size + id)
+}

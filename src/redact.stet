@@ -2,20 +2,21 @@
 // changes every use of it alike.
 import ./capture { Capture }
 import ./names { Kind, Name }
-import ./plan { NameId }
 
 // This is never given the real text, so nothing of that text can be worked out from the result.
-fn stand_in(kind: Kind, id: NameId) -> Name {
+fn stand_in(kind: Kind, number: Int) -> Name {
   claim result.kind == kind
 
-  Name { kind, text: "{kind.name}_{id}" }
+  Name { kind, text: "{kind.name}_{number}" }
 }
 
-pub fn without_private_names(take original: Capture) -> Capture {
+// The replacements agree with those in a plain copy of the capture whose pool is `like`.
+pub fn without_private_names(take original: Capture, like: [Name] = []) -> Capture {
   claim identical(result, Capture { ..old original, names: result.names })
   claim result.names.size == (old original).names.size
   claim every id, name in (old original).names {
-    result.names[id] == if name.kind is :builtin { name } else { stand_in(name.kind, id) }
+    number = like.find(name) else like.size + id
+    result.names[id] == if name.kind is :builtin { name } else { stand_in(name.kind, number) }
   }
 
   // Names that were different stay different, so the copy still tells them apart.
@@ -25,9 +26,10 @@ pub fn without_private_names(take original: Capture) -> Capture {
     }
   }
 
+  numbers = names.numbered_like(original.names, like)
   var pool = List<Name>()
   for id, name in original.names {
-    pool.push(if name.kind.is_private { stand_in(name.kind, id) } else { name })
+    pool.push(if name.kind.is_private { stand_in(name.kind, numbers[id]) } else { name })
   }
 
   Capture { ..original, names: pool }
