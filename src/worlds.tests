@@ -34,7 +34,7 @@ pub fn mixed(seed: Int) -> World {
   World { revision: pick(edit rng, Revision.all), drafts, lost }
 }
 
-fn pick<T: Copy>(edit rng: random.Rng, choices: [T]) -> T { choices[rng.below(choices.size)] }
+pub fn pick<T: Copy>(edit rng: random.Rng, choices: [T]) -> T { choices[rng.below(choices.size)] }
 
 pub fn World.inputs(self, id: StepId) -> List<StepId> {
   if id == 0 { return [] }
