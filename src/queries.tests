@@ -100,3 +100,19 @@ pub fn Query.is_alike_all_the_way(self, id: StepId, other: Query, other_id: Step
     and ours.size == theirs.size
     and every at in 0..ours.size { @is_alike_all_the_way(ours[at], other, theirs[at]) }
 }
+
+// Each pair is a step of `before` and one of `after`.
+pub fn pairs(before: Query, after: Query) -> List<(StepId, StepId)> {
+  var found = List<(StepId, StepId)>()
+  for is_first_round in [true, false] {
+    for was in before.world.ids() {
+      for now in after.world.ids() {
+        if found.any(pair => pair.0 == was or pair.1 == now) { continue }
+        if is_first_round and not before.is_alike_all_the_way(was, after, now) { continue }
+        if before.is_alike(was, after, now) { found.push((was, now)) }
+      }
+    }
+  }
+
+  found
+}
