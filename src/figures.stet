@@ -1,5 +1,6 @@
 // How numbers are written. Nothing is rounded up, so a printed lower bound is still one.
 import ./capture { Work }
+import ./changes { Change }
 import ./counters { Count }
 import ./profile { Total }
 
@@ -27,6 +28,17 @@ pub fn milliseconds(micros: Count, is_partial: Bool) -> Text {
   claim result.starts_with(">=") == is_partial
 
   bound("{(micros / 1000).with_commas()}.{(micros % 1000).zero_pad(3)}", is_partial)
+}
+
+pub fn change(found: Change) -> Text {
+  sign = if found.micros > 0 { "+" } else if found.micros < 0 { "-" } else { "" }
+  text = sign + milliseconds(found.micros.abs(), is_partial: false)
+  match found.certainty {
+    :exact => text
+    :at_least => ">={text}"
+    :at_most => "<={text}"
+    :unknown => "~{text}"
+  }
 }
 
 pub fn rows_per_execution(work: Work) -> Text {

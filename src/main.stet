@@ -5,6 +5,7 @@ import cli
 import io
 import system
 import ./capture { Capture }
+import ./comparison { Comparison }
 import ./counters { BadReadings, Revision }
 import ./estimates { Factor }
 import ./plan { WorkerId }
@@ -19,10 +20,11 @@ claim never uses files except [io.read, io.save_new]
 
 // Reads captures of query plans, and shows where the time and the bad estimates began.
 type Command =
-  | sample(SampleOptions)                     // write a sample capture
-  | show(file: cli.File, ReportOptions)       // print the annotated plan and its slowest steps
+  | sample(SampleOptions)  // write a sample capture
+  | show(file: cli.File, ReportOptions)  // print the annotated plan and its slowest steps
   | estimates(file: cli.File, ReportOptions)  // find the earliest badly wrong row estimates
-  | redact(file: cli.File, RedactOptions)     // write a copy with its private names replaced
+  | compare(before: cli.File, after: cli.File, ReportOptions)  // show what changed between two runs
+  | redact(file: cli.File, RedactOptions)  // write a copy with its private names replaced
 
 data ReportOptions {
   factor: Factor = 10,  // an estimate is bad if it's this many times too low or too high
@@ -95,6 +97,11 @@ fn sample(options: SampleOptions) -> Capture {
   made
 }
 
+fn compare(before: cli.File, after: cli.File, factor: Factor) -> Comparison {
+  earlier = Report(load_one_of_two(before), factor)
+  Comparison(earlier, Report(load_one_of_two(after), factor))
+}
+
 fn save_redacted(file: cli.File, out: cli.File) {
   original = load(file)
   _ = Profile(original)  // This refuses counters that nobody could read from the copy either.
@@ -124,6 +131,7 @@ fn run(command: Command) {
     :sample(options) => save(sample(options), options.out)
     :show(file, options) => print(Report(load(file), options.factor).annotated_plan())
     :estimates(file, options) => print(Report(load(file), options.factor).bad_estimates())
+    :compare(before, after, options) => print(compare(before, after, options.factor).text())
     :redact(file, options) => match options.like {
       some(like) => save_redacted_like(file, like, options.out)
       none => save_redacted(file, options.out)

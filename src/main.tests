@@ -394,8 +394,108 @@ test "redact --like gives shared names BEFORE's replacements, and the others new
   })
 }
 
+const fast_to_slow = """
+  Before: 11 steps, 4 workers, revision 1 (running totals)
+  After: 11 steps, 4 workers, revision 2 (increments)
+
+  Time over all workers: 463.920 ms before, 1,654.300 ms after, change +1,190.380 ms
+   Change ms  Before ms   After ms  Execs before  Execs after  Was  Now  Step
+  +1,139.581     29.219  1,168.800            59        2,400   #2   #2  Index scan [orders, by_customer]
+     +21.743      0.557     22.300             1            1   #5   #5  Materialize [local_orders]
+     +14.821      0.379     15.200             3            3   #3   #3  Nested loop
+     +14.235      0.365     14.600             1            1   #4   #4  Gather
+       0.000     26.800     26.800             3            3   #1   #1  Filter [country, 'NZ', city, 'Wellington'] (values differ)
+
+  After: Earliest estimates that are off by 10x or more:
+    #1 Filter [country, 'NZ', city, 'Wellington']: 40x too low; before: not flagged
+    #7 Scan [refunds]: 41x too high; before: 41x too high
+
+  """
+
+test "compare shows where the time went, and which bad estimate is new" with scenarios {
+  with_tool(() => {
+    expect run_command("sample --fast --revision 1 -o fast") == CommandResult {}
+    expect run_command("compare fast whole") == CommandResult { stdout: fast_to_slow }
+  })
+}
+
+const stopped_to_slow = """
+  Before: 4 steps, 3 workers, revision 2 (increments)
+  Before: No section from worker 1: >= marks a lower bound, and ~ could go either way.
+  Before: Stopped early, so its times are those so far.
+  After: 11 steps, 4 workers, revision 2 (increments)
+
+  Time over all workers: >=600.800 ms before, 1,654.300 ms after, change <=+1,053.500 ms
+   Change ms  Before ms   After ms  Execs before  Execs after  Was  Now  Step (unconfirmed)
+  +1,168.800          -  1,168.800             -        2,400    -   #2  Index scan [orders, by_customer]
+    +180.500          -    180.500             -            3    -   #0  Scan [customers]
+    +131.700          -    131.700             -            1    -   #8  Hash join [order_id]
+     +87.700      0.300     88.000             1            1   #2   #7  Scan [refunds]
+     +26.800          -     26.800             -            3    -   #1  Filter [country, 'NZ', city, 'Wellington']
+     +22.300          -     22.300             -            1    -   #5  Materialize [local_orders]
+     +15.200          -     15.200             -            3    -   #3  Nested loop
+     +14.600          -     14.600             -            1    -   #4  Gather
+      +3.100          -      3.100             -            1    -   #6  Aggregate [avg, price]
+      +2.400          -      2.400             -            1    -  #10  Sort [fraud_score]
+      +0.900          -      0.900             -            1    -   #9  Nested loop [price]
+      -0.100      0.100          -             0            -   #3    -  Hash join
+    <=-0.400    >=0.400          -           >=1            -   #1    -  Filter [name, 'O''Brien']
+  <=-600.000  >=600.000          -           >=1            -   #0    -  Scan ["orders, old"]
+
+  After: Earliest estimates that are off by 41x or more:
+    #7 Scan [refunds]: 41x too high; before: not flagged
+
+  """
+
+const stopped_to_redacted = """
+  Before: 4 steps, 3 workers, revision 2 (increments)
+  Before: No section from worker 1: >= marks a lower bound, and ~ could go either way.
+  Before: Stopped early, so its times are those so far.
+  After: 4 steps, 3 workers, revision 2 (increments)
+  After: No section from worker 1: >= marks a lower bound, and ~ could go either way.
+  After: Stopped early, so its times are those so far.
+
+  Time over all workers: >=600.800 ms before, >=600.800 ms after, change ~0.000 ms
+   Change ms  Before ms   After ms  Execs before  Execs after  Was  Now  Step (unconfirmed)
+  >=+600.000          -  >=600.000             -          >=1    -   #0  Scan [table_13]
+    >=+0.400          -    >=0.400             -          >=1    -   #1  Filter [column_14, 'value_15']
+      +0.300          -      0.300             -            1    -   #2  Scan [table_10]
+      -0.300      0.300          -             1            -   #2    -  Scan [refunds]
+    <=-0.400    >=0.400          -           >=1            -   #1    -  Filter [name, 'O''Brien']
+  <=-600.000  >=600.000          -           >=1            -   #0    -  Scan ["orders, old"]
+
+  After: Earliest estimates that are off by 10x or more:
+    #0 Scan [table_13]: ~3,000x too low (unconfirmed); before: no such step
+
+  """
+
+test "compare lists unpaired steps, and marks what a missing worker could change" with scenarios {
+  with_tool(() => {
+    expect run_command("sample --stopped --without-worker 1 -o cut") == CommandResult {}
+    expect run_command("compare cut whole --factor 41") == CommandResult { stdout: stopped_to_slow }
+    expect run_command("redact cut --like whole -o safe") == CommandResult {}
+    expect run_command("compare cut safe") == CommandResult { stdout: stopped_to_redacted }
+  })
+}
+
+test "compare says so when no step changed and no estimate is bad" with scenarios {
+  with_tool(() => {
+    expect run_command("compare whole whole --factor 42").stdout == """
+      Before: 11 steps, 4 workers, revision 2 (increments)
+      After: 11 steps, 4 workers, revision 2 (increments)
+
+      Time over all workers: 1,654.300 ms before, 1,654.300 ms after, change 0.000 ms
+      No step changed.
+
+      After: No estimate is off by 42x or more.
+
+      """
+  })
+}
+
 fn write_damaged_files() {
   write_file("text", "hello")
+  write_file("broken.qpln", "QPLNH")
   write_file("cut", contents("whole")[..20])
 
   // The sample's increments shrink, so they can't be running totals.
@@ -419,13 +519,14 @@ test "a file that can't be read or understood is refused" with scenarios {
 
 const refusals: List<(Text, u8, Text)> = [
   ("text", 1, "text: this isn't a plan capture"),
+  ("broken.qpln", 1, "broken.qpln: section at byte 4: it's cut short"),
   ("cut", 1, "cut: section at byte 11: it's cut short"),
   ("mislabeled", 1, "mislabeled: a running total goes down"),
   ("absent", 3, "\"absent\": no such file or folder"),
 ]
 
 test "of two files, the one that's refused is named, and BEFORE is checked first" with scenarios {
-  command = "redact AFTER --like BEFORE -o new"
+  command = each("compare BEFORE AFTER", "redact AFTER --like BEFORE -o new")
   with_tool(() => {
     write_damaged_files()
     for (bad, exit_code, message) in refusals {

@@ -1,4 +1,4 @@
-// The text that the commands print.
+// The text that's printed about one capture.
 import printf
 import unicode
 import ./capture { Capture }
@@ -7,13 +7,18 @@ import ./figures
 import ./names { Name }
 import ./outline
 import ./plan { StepId }
-import ./profile { Profile }
+import ./profile { Profile, Total }
 
 const slowest_shown = 5
 const name_bytes_shown = 128
 const name_delimiters = ascii_set(",[]'\"")
 
-pub type Report { capture: Capture, profile: Profile, factor: Factor, findings: List<Finding> }
+pub type Report {
+  pub readonly capture: Capture,
+  pub readonly profile: Profile,
+  factor: Factor,
+  pub readonly findings: List<Finding>,
+}
   claim @capture.plan.steps.size == @profile.own.size == @profile.totals.size == @findings.size
   claim every id, work in @profile.own { @capture.is_work_of(id, work) }
   claim profile.adds_up(@capture.plan, @profile.own, @profile.totals)
@@ -47,22 +52,27 @@ pub fn Report.bad_estimates(self) -> Text {
     }
   }
 
-  if earliest.is_empty() {
-    scope = if @findings[@capture.plan.root()].is_unconfirmed {
-      " for the workers that reported"
-    } else {
-      ""
-    }
-
-    return "{@warning()}No estimate is off by {@factor}x or more{scope}.\n"
-  }
-
-  var text = "{@warning()}Earliest estimates that are off by {@factor}x or more:\n{earliest}"
+  var text = "{@warning()}{@estimates_heading()}{earliest}"
   if not later.is_empty() {
     text += "\nLater ones, which may have inherited the mistake:\n{later}"
   }
 
   text
+}
+
+// The line above the earliest bad estimates, or the one that says that there are none.
+pub fn Report.estimates_heading(self) -> Text {
+  if @findings.any(finding => finding.is_earliest()) {
+    return "Earliest estimates that are off by {@factor}x or more:\n"
+  }
+
+  scope = if @findings[@capture.plan.root()].is_unconfirmed {
+    " for the workers that reported"
+  } else {
+    ""
+  }
+
+  "No estimate is off by {@factor}x or more{scope}.\n"
 }
 
 fn Report.evidence(self, id: StepId) -> Text {
@@ -74,13 +84,13 @@ fn Report.evidence(self, id: StepId) -> Text {
   "rows per execution: {estimate} estimated, {figures.rows_per_execution(own)} actual; executions: {executions}"
 }
 
-fn Report.summary(self) -> Text {
+pub fn Report.summary(self) -> Text {
   steps = @capture.plan.steps.size.with_noun("step", "steps")
   workers = @capture.plan.workers().size.with_noun("worker", "workers")
   "{steps}, {workers}, revision {@capture.revision.number} ({@capture.revision.meaning})\n"
 }
 
-fn Report.warning(self) -> Text {
+pub fn Report.warning(self) -> Text {
   missing = @capture.missing_workers().map(worker => "{worker}")
   if missing.is_empty() { return "" }
   noun = if missing.size == 1 { "worker" } else { "workers" }
@@ -136,8 +146,10 @@ fn Report.row(self, id: StepId, take step: Text) -> List<Text> {
   ]
 }
 
+pub fn Report.total(self) -> Total { @profile.totals[@capture.plan.root()] }
+
 fn Report.slowest(self) -> Text {
-  whole = @profile.totals[@capture.plan.root()]
+  whole = @total()
   heading = "Time over all workers: {figures.milliseconds(whole.micros, whole.is_partial)} ms\n"
   if whole.micros == 0 { return heading }
 
@@ -165,12 +177,18 @@ fn Report.slowest(self) -> Text {
   heading + unicode.format_table(rows, [:right, :right])
 }
 
-fn Report.label(self, id: StepId) -> Text {
+pub fn Report.label(self, id: StepId) -> Text {
+  require id < @capture.plan.steps.size
+
+  "#{id} {@description(id)}"
+}
+
+pub fn Report.description(self, id: StepId) -> Text {
   require id < @capture.plan.steps.size
 
   step = @capture.plan.steps[id]
-  if step.names.is_empty() { return "#{id} {step.operator.title}" }
-  "#{id} {step.operator.title} [{step.names.map(name => shown(@capture.name(name))).join(", ")}]"
+  if step.names.is_empty() { return step.operator.title }
+  "{step.operator.title} [{step.names.map(name => shown(@capture.name(name))).join(", ")}]"
 }
 
 // Names come from customers, so they may be very long, hold a terminal's escape codes or imitate
@@ -184,7 +202,7 @@ fn shown(name: Name) -> Text {
 
 fn quoted(text: Str, quote: Str) -> Text { "{quote}{text.replace(quote, quote + quote)}{quote}" }
 
-fn Report.miss(self, id: StepId) -> Text? {
+pub fn Report.miss(self, id: StepId) -> Text? {
   require id < @capture.plan.steps.size
   claim (result is none) == (@findings[id].miss is none)
   claim if result is some(text) {

@@ -1,0 +1,104 @@
+// The text that `compare` prints.
+import unicode
+import ./changes { Line, Side }
+import ./figures
+import ./likeness
+import ./pairing { Pairing }
+import ./plan { StepId }
+import ./report { Report }
+
+pub type Comparison { before: Report, after: Report, pairs: Pairing, lines: List<Line> }
+
+pub fn Comparison.new(take before: Report, take after: Report) -> Comparison {
+  (earlier, later) = likeness.looks(before.capture, after.capture)
+  pairs = Pairing(earlier, later)
+  lines = changes.listed(
+    Side { looks: earlier, own: before.profile.own },
+    Side { looks: later, own: after.profile.own },
+    pairs,
+  )
+  Comparison { before, after, pairs, lines }
+}
+
+pub fn Comparison.text(self) -> Text {
+  "{about("Before", @before)}{about("After", @after)}\n{@totals()}{@steps()}\n{@bad_estimates()}"
+}
+
+fn about(title: Str, side: Report) -> Text {
+  var text = side.summary() + side.warning()
+  if side.profile.own.any(work => work.unfinished > 0) {
+    text += "Stopped early, so its times are those so far.\n"
+  }
+
+  text.lines().map(line => "{title}: {line}\n").join("")
+}
+
+fn Comparison.totals(self) -> Text {
+  (earlier, later) = (@before.total(), @after.total())
+  before = figures.milliseconds(earlier.micros, earlier.is_partial)
+  after = figures.milliseconds(later.micros, later.is_partial)
+  change = figures.change(changes.between(earlier, later))
+  "Time over all workers: {before} ms before, {after} ms after, change {change} ms\n"
+}
+
+fn Comparison.steps(self) -> Text {
+  if @lines.is_empty() { return "No step changed.\n" }
+
+  // A missing worker could have spent any time in its steps, so the order could be wrong.
+  step = figures.verdict("Step", @before.total().is_partial or @after.total().is_partial)
+  var rows: List<List<Text>> = [
+    ["Change ms", "Before ms", "After ms", "Execs before", "Execs after", "Was", "Now", step],
+  ]
+  for line in @lines { rows.push(@row(line)) }
+  unicode.format_table(rows, List.filled(7, unicode.Align.right))
+}
+
+fn Comparison.row(self, line: Line) -> List<Text> {
+  (before, after) = (cells(@before, line.was), cells(@after, line.now))
+  var step = match line.now {
+    some(now) => @after.description(now)
+    none => @before.description(line.was else panic("a line has at least one step"))
+  }
+
+  if line.values_differ { step += " (values differ)" }
+  [
+    figures.change(line.change),
+    before.time,
+    after.time,
+    before.executions,
+    after.executions,
+    before.number,
+    after.number,
+    step,
+  ]
+}
+
+// What a row says about one capture's step.
+data Cells { time: Text, executions: Text, number: Text }
+
+fn cells(side: Report, step: StepId?) -> Cells {
+  id = step else return Cells { time: "-", executions: "-", number: "-" }
+  own = side.profile.own[id]
+  Cells {
+    time: figures.milliseconds(own.counters.micros, own.is_partial),
+    executions: figures.count(own.executions(), own.is_partial),
+    number: "#{id}",
+  }
+}
+
+fn Comparison.bad_estimates(self) -> Text {
+  var text = "After: {@after.estimates_heading()}"
+  for id, finding in @after.findings {
+    if finding.is_earliest() and @after.miss(id) is some(miss) {
+      text += "  {@after.label(id)}: {miss}; before: {@earlier_verdict(id)}\n"
+    }
+  }
+
+  text
+}
+
+fn Comparison.earlier_verdict(self, id: StepId) -> Text {
+  partner = @pairs.was[id] else return "no such step"
+  @before.miss(partner)
+    else figures.verdict("not flagged", @before.findings[partner].is_unconfirmed)
+}
