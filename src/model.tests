@@ -54,11 +54,11 @@ fn Model.workers(self) -> List<Int> {
   [0, 1, 2].filter(worker => @world.ids().any(id => @world.workers(id).any(one => one == worker)))
 }
 
-fn Model.missing(self) -> List<Int> {
+pub fn Model.missing(self) -> List<Int> {
   @workers().filter(worker => @world.lost.any(lost => lost == worker))
 }
 
-fn Model.warning(self) -> Text {
+pub fn Model.warning(self) -> Text {
   named = match @missing() {
     [a] => "worker {a}"
     [a, b] => "workers {a}, {b}"
@@ -134,23 +134,26 @@ fn Model.average(self, id: StepId) -> Text {
   if @world.lost_some_of(id) { "?" } else { "-" }
 }
 
-fn Model.miss(self, id: StepId) -> Text {
+pub fn Model.miss(self, id: StepId) -> Text {
   actual = max(@world.rows(id), @world.executions(id))
   estimated = max(Int(@world.drafts[id].estimate), 1) * @world.executions(id)
   times = max(actual, estimated) / min(actual, estimated)
   direction = if estimated < actual { "low" } else { "high" }
-  is_unsure = @world.lost_some_of(id) or @world.beneath(id).any(other => @world.lost_some_of(other))
   "{@roughly(id)}{times.with_commas()}x too {direction}"
-    + if is_unsure { " (unconfirmed)" } else { "" }
+    + if @is_unsure(id) { " (unconfirmed)" } else { "" }
 }
 
-fn Model.is_bad(self, id: StepId) -> Bool { @world.is_badly_wrong(id, @factor) }
+pub fn Model.is_unsure(self, id: StepId) -> Bool {
+  @world.lost_some_of(id) or @world.beneath(id).any(other => @world.lost_some_of(other))
+}
+
+pub fn Model.is_bad(self, id: StepId) -> Bool { @world.is_badly_wrong(id, @factor) }
 
 fn Model.has_bad_beneath(self, id: StepId) -> Bool {
   @world.beneath(id).any(other => @is_bad(other))
 }
 
-fn Model.is_earliest(self, id: StepId) -> Bool { @is_bad(id) and not @has_bad_beneath(id) }
+pub fn Model.is_earliest(self, id: StepId) -> Bool { @is_bad(id) and not @has_bad_beneath(id) }
 
 // Goes down through the first input that has a bad estimate at it or beneath it, while there is
 // one.
@@ -170,7 +173,7 @@ fn Model.roughly(self, id: StepId) -> Text {
   if @world.lost_some_of(id) { "~" } else { "" }
 }
 
-fn in_ms(micros: Int) -> Text {
+pub fn in_ms(micros: Int) -> Text {
   "{(micros / 1000).with_commas()}.{(micros % 1000).zero_pad(3)}"
 }
 

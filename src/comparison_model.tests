@@ -1,0 +1,139 @@
+// What `compare` should print for two queries, from the ticket that asked for it. Like model.tests,
+// it calls none of the program's code.
+import unicode
+import ./model { Model, in_ms }
+import ./names { Name }
+import ./plan { StepId }
+import ./queries { Query }
+
+pub fn text(before: Query, after: Query, factor: Int) -> Text {
+  (earlier, later) = (time(before, before.world.ids()), time(after, after.world.ids()))
+  about("Before", before)
+    + about("After", after)
+    + "\nTime over all workers: {earlier.text()} ms before, {later.text()} ms after, "
+    + "change {change(earlier, later)} ms\n{steps(before, after)}\nAfter: "
+    + bad_estimates(before, after, factor)
+}
+
+fn about(title: Str, query: Query) -> Text {
+  shown = Model { world: query.world, factor: 10 }
+  var printed = "{title}: {shown.annotated_plan().lines()[0]}\n"
+  if not shown.missing().is_empty() { printed += "{title}: {shown.warning()}" }
+  if query.world.ids().any(id => query.world.unfinished(id) > 0) {
+    printed += "{title}: Stopped early, so its times are those so far.\n"
+  }
+
+  printed
+}
+
+data Time { micros: Int, is_bound: Bool }
+
+fn time(query: Query, ids: [StepId]) -> Time {
+  Time {
+    micros: ids.sum(id => query.world.micros(id)),
+    is_bound: ids.any(id => query.world.lost_some_of(id)),
+  }
+}
+
+fn Time.text(self) -> Text {
+  (if @is_bound { ">=" } else { "" }) + in_ms(@micros)
+}
+
+fn change(before: Time, after: Time) -> Text {
+  var printed = ""
+  if before.is_bound and after.is_bound { printed += "~" }
+  if after.is_bound and not before.is_bound { printed += ">=" }
+  if before.is_bound and not after.is_bound { printed += "<=" }
+  if after.micros > before.micros { printed += "+" }
+  if after.micros < before.micros { printed += "-" }
+  printed + in_ms(max(after.micros, before.micros) - min(after.micros, before.micros))
+}
+
+// A step's time, executions and number. `ids` has the step, or is empty if it's absent.
+fn cells(query: Query, ids: [StepId]) -> List<Text> {
+  [id] = ids else return ["-", "-", "-"]
+  mark = if query.world.lost_some_of(id) { ">=" } else { "" }
+  [time(query, ids).text(), mark + query.world.executions(id).with_commas(), "#{id}"]
+}
+
+fn steps(before: Query, after: Query) -> Text {
+  pairs = queries.pairs(before, after)
+  var lines: List<(List<StepId>, List<StepId>)> = pairs.map(((was, now)) => ([was], [now]))
+  for id in before.world.ids() {
+    if pairs.all(pair => pair.0 != id) { lines.push(([id], [])) }
+  }
+
+  for id in after.world.ids() {
+    if pairs.all(pair => pair.1 != id) { lines.push(([], [id])) }
+  }
+
+  lines.sort_by(
+    ((was, now)) => (
+      time(before, was).micros - time(after, now).micros,
+      now.is_empty(),
+      now.first() else was[0],
+    )
+  )
+
+  rows = lines.filter_map(((was, now)) => row(before, was, after, now))
+  if rows.is_empty() { return "No step changed.\n" }
+  is_whole =
+    [before, after].all(query => Model { world: query.world, factor: 10 }.missing().is_empty())
+  last = if is_whole { "Step" } else { "Step (unconfirmed)" }
+  heading: List<Text> = [
+    "Change ms",
+    "Before ms",
+    "After ms",
+    "Execs before",
+    "Execs after",
+    "Was",
+    "Now",
+    last,
+  ]
+  unicode.format_table([heading] + rows, List.filled(7, unicode.Align.right))
+}
+
+fn row(before: Query, was: [StepId], after: Query, now: [StepId]) -> List<Text>? {
+  (left, right) = (cells(before, was), cells(after, now))
+  var step = if now.is_empty() { description(before, was[0]) } else { description(after, now[0]) }
+  if not was.is_empty() and not now.is_empty() {
+    if before.values(was[0]) != after.values(now[0]) {
+      step += " (values differ)"
+    } else if left[..2] == right[..2] and not left[0].starts_with(">=") {
+      return none
+    }
+  }
+
+  difference = change(time(before, was), time(after, now))
+  [difference, left[0], right[0], left[1], right[1], left[2], right[2], step]
+}
+
+fn description(query: Query, id: StepId) -> Text {
+  label = query.labels[id]
+  title = if label.operator is :scan { "Scan" } else { "Append" }
+  if label.names.is_empty() { title } else { "{title} [{label.names.map(spelled).join(", ")}]" }
+}
+
+// The drawn names are ASCII, and have no punctuation. read_back.tests has those that do.
+fn spelled(name: Name) -> Text {
+  cut: Text = if name.text.size > 128 { "{name.text[..128]}…" } else { name.text }
+  if name.kind is :value { "'{cut}'" } else { cut }
+}
+
+fn bad_estimates(before: Query, after: Query, factor: Int) -> Text {
+  (earlier, later) = (Model { world: before.world, factor }, Model { world: after.world, factor })
+  var printed = later.bad_estimates().trim_prefix(later.warning()).lines()[0] + "\n"
+  for id in after.world.ids().filter(id => later.is_earliest(id)) {
+    partner = queries.pairs(before, after).first_where(pair => pair.1 == id)?.0
+    verdict: Text = match partner {
+      none => "no such step"
+      some(was) if earlier.is_bad(was) => earlier.miss(was)
+      some(was) if earlier.is_unsure(was) => "not flagged (unconfirmed)"
+      some(_) => "not flagged"
+    }
+
+    printed += "  #{id} {description(after, id)}: {later.miss(id)}; before: {verdict}\n"
+  }
+
+  printed
+}
