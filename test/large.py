@@ -7,7 +7,7 @@ import subprocess
 import sys
 import zlib
 
-SIZE = int(sys.argv[1]) if len(sys.argv) > 1 else 50_000
+SIZE = int(sys.argv[1]) if len(sys.argv) > 1 else 100_000
 
 
 def number(n):
@@ -32,23 +32,31 @@ def section(letter, body):
 
 
 # Each step is (inputs, workers). It's expected to give 1 row, and in each worker it gives 20, in 1 ms.
-def capture(revision, steps, finished):
+# Every step has all the names in `pool`, which are each a kind and a text.
+def capture(revision, steps, finished=1, pool=((1, b"secret"),)):
+    names = listed([number(kind) + number(len(text)) + text for kind, text in pool])
+    used = numbers(range(len(pool)))
     second = [20, finished, 1000] if revision == 1 else [15, 0, 600]
     readings = listed([b"".join(map(number, reading)) for reading in ([5, finished, 400], second)])
     plan, by_worker = [], {}
     for step, (inputs, workers) in enumerate(steps):
-        plan.append(number(11) + number(1) + numbers([0]) + numbers(inputs) + numbers(workers))
+        plan.append(number(11) + number(1) + used + numbers(inputs) + numbers(workers))
         for worker in workers:
             by_worker.setdefault(worker, []).append(number(step) + readings)
     return b"".join(
-        [b"QPLN", section(b"H", number(revision)), section(b"N", listed([b"\x01\x06secret"]))]
+        [b"QPLN", section(b"H", number(revision)), section(b"N", names)]
         + [section(b"P", listed(plan))]
         + [section(b"W", number(worker) + listed(done)) for worker, done in by_worker.items()]
     )
 
 
+def save(name, contents):
+    with open(name, "wb") as file:
+        file.write(contents)
+
+
 def run(*args):
-    return subprocess.check_output([os.environ["PROGRAM"], *args])
+    return subprocess.check_output([os.environ["PROGRAM"], *args], timeout=60)
 
 
 shapes = {
@@ -59,11 +67,32 @@ shapes = {
     "many-stopped-workers": (2, [([], range(SIZE + 1))]),
 }
 for name, (revision, steps) in shapes.items():
-    with open(name, "wb") as file:
-        file.write(capture(revision, steps, finished=0 if "stopped" in name else 1))
+    save(name, capture(revision, steps, finished=0 if "stopped" in name else 1))
     shown = run("show", name)
     assert f"Time over all workers: {SIZE + 1:,}.000 ms\n".encode() in shown, name
     leaves = sum(1 for inputs, _ in steps if not inputs)
     assert run("estimates", name).count(b"1 estimated, 20.0 actual") == leaves, name
     run("redact", name, "-o", name + ".safe")
     assert run("show", name + ".safe") == shown.replace(b"secret", b"table_0"), name
+    assert b"change 0.000 ms\nNo step changed.\n" in run("compare", name, name), name
+
+# All the steps are alike, but only the first ones are alike all the way down.
+compared = run("compare", "self-joins", "wide")
+assert b"No step changed." in compared and compared.count(b"; before: 20x too low\n") == SIZE
+
+# No two steps are alike, so each has a line of its own.
+compared = run("compare", "wide", "wide.safe")
+assert compared.count(b"  Append [secret]\n") == compared.count(b"  Append [table_0]\n") == SIZE + 1
+
+# Every step has a name and a value of a megabyte, and the values differ only at the end.
+long = b"x" * 1_000_000
+for name in ["before", "after"]:
+    save(name, capture(*shapes["self-joins"], pool=[(1, long), (4, long + name.encode())]))
+compared = run("compare", "before", "after")
+assert compared.count(b" (values differ)\n") == SIZE + 1
+run("redact", "before", "-o", "before.safe")
+run("redact", "after", "--like", "before", "-o", "after.safe")
+cut = ("x" * 128 + "…").encode()
+assert run("compare", "before.safe", "after.safe") == compared.replace(
+    b"[" + cut + b", '" + cut + b"']", b"[table_0, 'value_3']"
+)

@@ -31,6 +31,16 @@ expect_exit 0 "$PROGRAM" redact "$PWD/old.qpln" --out=copies/safe.qpln
 expect_exit 0 "$PROGRAM" show copies/safe.qpln
 expect_text out 'Time over all workers: >=1,210.200 ms'
 
+expect_exit 0 "$PROGRAM" sample -o copies/fast.qpln --fast
+expect_exit 0 "$PROGRAM" redact whole.qpln --like copies/fast.qpln -o after.qpln
+expect_exit 0 "$PROGRAM" redact copies/fast.qpln -o before.qpln
+expect_exit 0 "$PROGRAM" compare before.qpln after.qpln
+expect_text out "Filter [column_1, 'value_2', column_3, 'value_17'] (values differ)"
+expect_exit 1 "$PROGRAM" compare whole.qpln /dev/null
+expect_text err /dev/null
+expect_exit 3 "$PROGRAM" compare copies whole.qpln
+expect_text err copies
+
 expect_exit 1 "$PROGRAM" show /dev/null
 expect_exit 2 "$PROGRAM" show whole.qpln --factor 1
 expect_exit 3 "$PROGRAM" show missing
