@@ -8,8 +8,24 @@ import ./plan { StepId }
 import ./report { Report }
 
 pub type Comparison { before: Report, after: Report, pairs: Pairing, lines: List<Line> }
+  claim @pairs.now.size == @before.capture.plan.steps.size
+  claim @pairs.was.size == @after.capture.plan.steps.size
+  claim every line in @lines { line.is_from(@pairs) }
+
+  // The listed changes add up to the change in total time.
+  claim @lines.sum(line => line.change.micros) == @after.total().micros - @before.total().micros
 
 pub fn Comparison.new(take before: Report, take after: Report) -> Comparison {
+  claim identical(result.before, old before) and identical(result.after, old after)
+  claim if likeness.looks(result.before.capture, result.after.capture) returns both {
+    result.pairs == Pairing(both.0, both.1)
+      and result.lines == changes.listed(
+        Side { looks: both.0, own: result.before.profile.own },
+        Side { looks: both.1, own: result.after.profile.own },
+        result.pairs,
+      )
+  }
+
   (earlier, later) = likeness.looks(before.capture, after.capture)
   pairs = Pairing(earlier, later)
   lines = changes.listed(
@@ -54,6 +70,8 @@ fn Comparison.steps(self) -> Text {
 }
 
 fn Comparison.row(self, line: Line) -> List<Text> {
+  proved require line.is_from(@pairs)
+
   (before, after) = (cells(@before, line.was), cells(@after, line.now))
   var step = match line.now {
     some(now) => @after.description(now)
@@ -77,6 +95,8 @@ fn Comparison.row(self, line: Line) -> List<Text> {
 data Cells { time: Text, executions: Text, number: Text }
 
 fn cells(side: Report, step: StepId?) -> Cells {
+  proved require step is not some(known) or known < side.capture.plan.steps.size
+
   id = step else return Cells { time: "-", executions: "-", number: "-" }
   own = side.profile.own[id]
   Cells {
@@ -98,6 +118,8 @@ fn Comparison.bad_estimates(self) -> Text {
 }
 
 fn Comparison.earlier_verdict(self, id: StepId) -> Text {
+  require id < @after.capture.plan.steps.size
+
   partner = @pairs.was[id] else return "no such step"
   @before.miss(partner)
     else figures.verdict("not flagged", @before.findings[partner].is_unconfirmed)

@@ -31,6 +31,10 @@ pub fn milliseconds(micros: Count, is_partial: Bool) -> Text {
 }
 
 pub fn change(found: Change) -> Text {
+  claim result.starts_with(">=") == (found.certainty is :at_least)
+  claim result.starts_with("<=") == (found.certainty is :at_most)
+  claim result.starts_with("~") == (found.certainty is :unknown)
+
   sign = if found.micros > 0 { "+" } else if found.micros < 0 { "-" } else { "" }
   text = sign + milliseconds(found.micros.abs(), is_partial: false)
   match found.certainty {

@@ -21,6 +21,7 @@ pub type Report {
 }
   claim @capture.plan.steps.size == @profile.own.size == @profile.totals.size == @findings.size
   claim every id, work in @profile.own { @capture.is_work_of(id, work) }
+  claim profile.is_total_of(@profile.totals[@capture.plan.root()], @profile.own)
   claim profile.adds_up(@capture.plan, @profile.own, @profile.totals)
 
 pub fn Report.new(take capture: Capture, factor: Factor) -> Report {
