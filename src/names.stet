@@ -12,6 +12,12 @@ pub table Kind | code: Int | is_private: Bool {
 
 pub data Name { kind: Kind, text: Text }
 
+pub spec fn has_no_repeats(pool: [Name]) -> Bool {
+  every id, name in pool {
+    every other in 0..id { name != pool[other] }
+  }
+}
+
 // Gives each name in `pool` a number that can be compared with the places in `other`. A name that's
 // there too gets its place there, and the rest get numbers past its end.
 pub fn numbered_like(pool: [Name], other: [Name]) -> List<Int> {

@@ -34,3 +34,14 @@ pub fn without_private_names(take original: Capture, like: [Name] = []) -> Captu
 
   Capture { ..original, names: pool }
 }
+
+// Two copies share a name exactly where their originals do, which is all that `compare` asks of
+// names besides their kinds.
+pub proof fn copies_agree(before: Capture, after: Capture) {
+  require names.has_no_repeats(before.names)
+  claim every was, earlier in without_private_names(before).names {
+    every now, later in without_private_names(after, like: before.names).names {
+      (earlier == later) == (before.names[was] == after.names[now])
+    }
+  }
+}

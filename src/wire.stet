@@ -66,6 +66,7 @@ spec fn is_given(section: Section, worker: WorkerId, graph: Plan) -> Bool {
 
 pub fn decode(file: [u8]) -> Capture fails Unreadable {
   claim if succeeds { is_consistent(result) }
+  claim if succeeds { names.has_no_repeats(result.names) }
 
   if not file.starts_with(magic) { fail Unreadable { offset: 0, problem: :not_a_capture } }
   var reader = Reader { file, start: 0, end: magic.size }
