@@ -1,9 +1,11 @@
 # Notes
 
 ## Open questions
-- **Should `compare` say when a partner's bad estimate was only a later one?** `estimates` follows
-  such a verdict with `, after #1`. For now `compare` gives just the verdict, as in
-  `before: 40x too low`, so it reads the same whether or not the mistake began at that step.
+- **Should `--min-ms` leave out a change that a missing worker could alter?** The ticket only
+  exempts `(values differ)`. But `>=+0.400` may really be the largest change of all, so calling it
+  "under 20 ms" and adding it to an unmarked sum would break rules 3 and 12. For now a line marked
+  `>=`, `<=` or `~` stays, whatever N is, so a table stays long if the missing worker had many
+  steps. The other way is to leave it out, and mark both the sum and the "under" as unsure.
 
 ## Rules that must always hold
 1. A shared step's work is counted exactly once in the totals.
@@ -19,12 +21,14 @@
    never blamed because many workers each left an execution unfinished.
 9. A step with an unfinished execution is never called too high.
 10. I can always tell where each printed name ends, so none passes for two names or for a verdict.
-11. In a comparison, every step of each capture counts exactly once, so the listed changes add up to
-    the change in total time.
+11. In a comparison, every step of each capture counts exactly once, so the listed changes and the
+    sum of those left out add up to the change in total time.
 12. A change that a missing worker could alter is marked, and `>=` and `<=` are never on the wrong
     side of the truth.
 13. A pair redacted with `--like` compares just as the originals do, but for the names, and gives
     away no private name.
+14. Without `--min-ms`, or with 0, no change is left out for being small, and there's no `Left out`
+    sentence.
 
 ## Other rules
 - A damaged worker's section refuses the whole file, even if it has only lost its last byte.
@@ -57,8 +61,16 @@
 - `compare` goes by a name's kind and whole text, even where two names print the same. Values play
   no part in pairing, and nor does how many there are or where they stand among the other names.
 - In each round of pairing, the lowest numbers pair first.
-- `compare` lists an unpaired step even if it took no time. Equal changes go by AFTER's numbers, and
-  then come the steps that are only in BEFORE, by theirs.
+- Without `--min-ms`, `compare` lists an unpaired step even if it took no time. Equal changes go by
+  AFTER's numbers, and then come the steps that are only in BEFORE, by theirs.
+- `--min-ms` is for `compare` alone, and takes a whole number from 0 to 2^63 - 1.
+- `--min-ms` goes by time alone, so it leaves out, and counts, a pair that changed only in its
+  executions. Pairs that didn't change at all aren't counted.
+- If `--min-ms` leaves out every line, the `Left out` sentence replaces the table.
+  `No step changed.` is printed only if there was no line to leave out.
+- A partner's verdict has no `, after #1` even if its bad estimate was a later one, since that
+  number would be BEFORE's on a line of AFTER's.
+- In a comparison, the sentence that no estimate is off begins with `After: `, as the heading does.
 - `compare` and `redact --like` check all of BEFORE before they read AFTER. If either is refused,
   the error names it, the exit code is `show`'s, and nothing is printed or written.
 - With `--like`, a private name that BEFORE also has gets the replacement that plain `redact BEFORE`
