@@ -1,5 +1,6 @@
 // How each step's time changed between two captures.
 import ./capture { Work }
+import ./counters { Count }
 import ./likeness { Look }
 import ./pairing { Pairing }
 import ./plan { StepId }
@@ -196,4 +197,23 @@ proof fn count_next_pair(own: [Work], pairs: Pairing, now: Int) {
       + if pairs.was[now] is some(was) and was < own.size { own[was].counters.micros } else { 0 }
 
   if own.size > 0 { count_next_pair(own[..own.size - 1], pairs, now) }
+}
+
+// A marked change is never small, since the true one could be of any size. Values that differ are
+// often the cause of a larger change elsewhere.
+fn Line.is_minor(self, min_ms: Count) -> Bool {
+  @change.micros.abs() / 1000 < min_ms and @change.certainty is :exact and not @values_differ
+}
+
+// The lines that stay in the table, and the number and the sum of those that don't.
+pub data Shortlist { lines: List<Line>, left_out: Size, left_out_sum: Change }
+
+pub fn shortlist(lines: [Line], min_ms: Count) -> Shortlist {
+  var kept = List<Line>(), micros = 0
+  for one in lines {
+    if one.is_minor(min_ms) { micros += one.change.micros } else { kept.push(one) }
+  }
+
+  left_out = lines.size - kept.size
+  Shortlist { lines: kept, left_out, left_out_sum: Change { micros, certainty: :exact } }
 }

@@ -47,3 +47,36 @@ test "the longest time that a capture can hold may come or go" {
   expect lines_for([(0, took(most))], [(1, took(most, is_partial: true))]).map(one => one.change)
     == [Change { micros: most, certainty: :at_least }, Change { micros: -most, certainty: :exact }]
 }
+
+test "a change under the minimum is left out, up or down, and one of exactly that size stays" {
+  lines = lines_for(
+    [(0, took(5000)), (1, took(5000)), (2, took(5000)), (3, took(5000)), (4, took(7))],
+    [(0, took(7000)), (1, took(6999)), (2, took(3001)), (3, took(3000)), (5, took(0))],
+  )
+  short = shortlist(lines, min_ms: 2)
+  expect short.lines.map(one => one.change.micros) == [2000, -2000]
+  expect (short.left_out, short.left_out_sum.micros) == (4, -7)
+  expect shortlist(lines, min_ms: 0).lines == lines
+}
+
+test "a line stays at any minimum if its values differ or a missing worker could alter it" {
+  (whole, partial) = (took(5), took(5, is_partial: true))
+  lines = each(
+    lines_for([(0, whole)], [(0, partial)]),
+    lines_for([(0, partial)], [(0, whole)]),
+    lines_for([(0, partial)], [(0, partial)]),
+    lines_for([(0, partial)], [(1, partial)]),
+    lines_for([(0, whole)], [(0, took(6))]).map(one => Line { ..one, values_differ: true }),
+  )
+  expect shortlist(lines, min_ms: each(1, Int.max_value())).lines == lines
+}
+
+test "the longest time that a capture can hold may be left out" {
+  most = Int.max_value()
+  (before, after) = each((most, 0), (0, most), (most, most))
+  lines = lines_for([(0, took(before))], [(1, took(after))])
+  expect shortlist(lines, min_ms: most / 1000).lines == lines.filter(one => one.change.micros != 0)
+
+  short = shortlist(lines, min_ms: each(most / 1000 + 1, most))
+  expect (short.left_out, short.left_out_sum.micros) == (2, after - before)
+}
