@@ -1,6 +1,7 @@
 // The text that `compare` prints.
 import unicode
 import ./changes { Line, Side }
+import ./counters { Count }
 import ./figures
 import ./likeness
 import ./pairing { Pairing }
@@ -36,8 +37,9 @@ pub fn Comparison.new(take before: Report, take after: Report) -> Comparison {
   Comparison { before, after, pairs, lines }
 }
 
-pub fn Comparison.text(self) -> Text {
-  "{about("Before", @before)}{about("After", @after)}\n{@totals()}{@steps()}\n{@bad_estimates()}"
+pub fn Comparison.text(self, min_ms: Count) -> Text {
+  captures = about("Before", @before) + about("After", @after)
+  "{captures}\n{@totals()}{@steps(min_ms)}\n{@bad_estimates()}"
 }
 
 fn about(title: Str, side: Report) -> Text {
@@ -57,15 +59,28 @@ fn Comparison.totals(self) -> Text {
   "Time over all workers: {before} ms before, {after} ms after, change {change} ms\n"
 }
 
-fn Comparison.steps(self) -> Text {
+fn Comparison.steps(self, min_ms: Count) -> Text {
   if @lines.is_empty() { return "No step changed.\n" }
+
+  short = changes.shortlist(@lines, min_ms)
+  var text = if short.lines.is_empty() { "" } else { @table(short.lines) }
+  if short.left_out > 0 {
+    (count, sum) = (short.left_out.with_noun("change"), figures.change(short.left_out_sum))
+    text += "Left out: {count} under {min_ms.with_commas()} ms, {sum} ms in all.\n"
+  }
+
+  text
+}
+
+fn Comparison.table(self, lines: [Line]) -> Text {
+  proved require every line in lines { line.is_from(@pairs) }
 
   // A missing worker could have spent any time in its steps, so the order could be wrong.
   step = figures.verdict("Step", @before.total().is_partial or @after.total().is_partial)
   var rows: List<List<Text>> = [
     ["Change ms", "Before ms", "After ms", "Execs before", "Execs after", "Was", "Now", step],
   ]
-  for line in @lines { rows.push(@row(line)) }
+  for line in lines { rows.push(@row(line)) }
   unicode.format_table(rows, List.filled(7, unicode.Align.right))
 }
 

@@ -6,8 +6,8 @@ import ./samples
 import ./wire
 import ./worlds { World }
 
-fn compared(before: Capture, after: Capture, factor: Int = 10) -> Text {
-  Comparison(Report(before, factor), Report(after, factor)).text()
+fn compared(before: Capture, after: Capture, factor: Int = 10, min_ms: Count = 0) -> Text {
+  Comparison(Report(before, factor), Report(after, factor)).text(min_ms)
 }
 
 fn expect_as_modeled(before: Query, after: Query, factor: Int) {

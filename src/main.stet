@@ -6,7 +6,7 @@ import io
 import system
 import ./capture { Capture }
 import ./comparison { Comparison }
-import ./counters { BadReadings, Revision }
+import ./counters { BadReadings, Count, Revision }
 import ./estimates { Factor }
 import ./plan { WorkerId }
 import ./profile { Profile }
@@ -20,14 +20,22 @@ claim never uses files except [io.read, io.save_new]
 
 // Reads captures of query plans, and shows where the time and the bad estimates began.
 type Command =
-  | sample(SampleOptions)  // write a sample capture
-  | show(file: cli.File, ReportOptions)  // print the annotated plan and its slowest steps
+  | sample(SampleOptions)                     // write a sample capture
+  | show(file: cli.File, ReportOptions)       // print the annotated plan and its slowest steps
   | estimates(file: cli.File, ReportOptions)  // find the earliest badly wrong row estimates
-  | compare(before: cli.File, after: cli.File, ReportOptions)  // show what changed between two runs
+  // show what changed between two runs
+  | compare(before: cli.File, after: cli.File, CompareOptions)
   | redact(file: cli.File, RedactOptions)  // write a copy with its private names replaced
 
+const usual_factor = 10
+
 data ReportOptions {
-  factor: Factor = 10,  // an estimate is bad if it's this many times too low or too high
+  factor: Factor = usual_factor,  // an estimate is bad if it's this many times too low or too high
+}
+
+data CompareOptions {
+  factor: Factor = usual_factor,  // an estimate is bad if it's this many times too low or too high
+  min_ms: Count = 0,              // leave out changes of under this many milliseconds
 }
 
 data SampleOptions {
@@ -49,6 +57,7 @@ data RedactOptions {
 }
 
 Command is cli.Cli
+CompareOptions is cli.Cli
 RedactOptions is cli.Cli { out as "-o --out" }
 ReportOptions is cli.Cli
 SampleOptions is cli.Cli { out as "-o --out" }
@@ -131,7 +140,8 @@ fn run(command: Command) {
     :sample(options) => save(sample(options), options.out)
     :show(file, options) => print(Report(load(file), options.factor).annotated_plan())
     :estimates(file, options) => print(Report(load(file), options.factor).bad_estimates())
-    :compare(before, after, options) => print(compare(before, after, options.factor).text())
+    :compare(before, after, options) =>
+      print(compare(before, after, options.factor).text(options.min_ms))
     :redact(file, options) => match options.like {
       some(like) => save_redacted_like(file, like, options.out)
       none => save_redacted(file, options.out)

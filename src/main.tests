@@ -493,6 +493,126 @@ test "compare says so when no step changed and no estimate is bad" with scenario
   })
 }
 
+const fast_to_slow_from_20_ms = """
+  Before: 11 steps, 4 workers, revision 2 (increments)
+  After: 11 steps, 4 workers, revision 2 (increments)
+
+  Time over all workers: 463.920 ms before, 1,654.300 ms after, change +1,190.380 ms
+   Change ms  Before ms   After ms  Execs before  Execs after  Was  Now  Step
+  +1,139.581     29.219  1,168.800            59        2,400   #2   #2  Index scan [orders, by_customer]
+     +21.743      0.557     22.300             1            1   #5   #5  Materialize [local_orders]
+       0.000     26.800     26.800             3            3   #1   #1  Filter [country, 'NZ', city, 'Wellington'] (values differ)
+  Left out: 2 changes under 20 ms, +29.056 ms in all.
+
+  After: Earliest estimates that are off by 10x or more:
+    #1 Filter [country, 'NZ', city, 'Wellington']: 40x too low; before: not flagged
+    #7 Scan [refunds]: 41x too high; before: 41x too high
+
+  """
+
+const stopped_to_fast_from_1_ms = """
+  Before: 4 steps, 3 workers, revision 2 (increments)
+  Before: Stopped early, so its times are those so far.
+  After: 11 steps, 4 workers, revision 2 (increments)
+
+  Time over all workers: 1,501.400 ms before, 463.920 ms after, change -1,037.480 ms
+   Change ms  Before ms  After ms  Execs before  Execs after  Was  Now  Step
+    +180.500          -   180.500             -            3    -   #0  Scan [customers]
+    +131.700          -   131.700             -            1    -   #8  Hash join [order_id]
+     +87.700      0.300    88.000             1            1   #2   #7  Scan [refunds]
+     +29.219          -    29.219             -           59    -   #2  Index scan [orders, by_customer]
+     +26.800          -    26.800             -            3    -   #1  Filter [country, 'NZ', city, 'Napier']
+      +3.100          -     3.100             -            1    -   #6  Aggregate [avg, price]
+      +2.400          -     2.400             -            1    -  #10  Sort [fraud_score]
+      -1.000      1.000         -             2            -   #1    -  Filter [name, 'O''Brien']
+  -1,500.000  1,500.000         -             2            -   #0    -  Scan ["orders, old"]
+  Left out: 5 changes under 1 ms, +2.101 ms in all.
+
+  After: Earliest estimates that are off by 10x or more:
+    #7 Scan [refunds]: 41x too high; before: not flagged
+
+  """
+
+test "compare --min-ms leaves small changes out, and says what they come to" with scenarios {
+  with_tool(() => {
+    expect run_command("sample --fast -o fast") == CommandResult {}
+    expect run_command("sample --stopped -o stopped") == CommandResult {}
+    expect run_command("compare fast whole --min-ms 20")
+      == CommandResult { stdout: fast_to_slow_from_20_ms }
+    expect run_command("compare stopped fast --min-ms 1")
+      == CommandResult { stdout: stopped_to_fast_from_1_ms }
+    expect run_command("compare stopped fast --min-ms 0") == run_command("compare stopped fast")
+  })
+}
+
+const slow_to_stopped_from_2000_ms = """
+  Before: 11 steps, 4 workers, revision 2 (increments)
+  After: 4 steps, 3 workers, revision 2 (increments)
+  After: Stopped early, so its times are those so far.
+
+  Time over all workers: 1,654.300 ms before, 1,501.400 ms after, change -152.900 ms
+  Left out: 14 changes under 2,000 ms, -152.900 ms in all.
+
+  After: Earliest estimates that are off by 10x or more:
+    #0 Scan ["orders, old"]: 4,000x too low; before: no such step
+
+  """
+
+const slow_to_slow = """
+  Before: 11 steps, 4 workers, revision 2 (increments)
+  After: 11 steps, 4 workers, revision 2 (increments)
+
+  Time over all workers: 1,654.300 ms before, 1,654.300 ms after, change 0.000 ms
+  No step changed.
+
+  After: No estimate is off by 100x or more.
+
+  """
+
+test "compare tells leaving every line out from having none" with scenarios {
+  with_tool(() => {
+    expect run_command("sample --stopped -o stopped") == CommandResult {}
+    expect run_command("compare whole stopped --min-ms 2000")
+      == CommandResult { stdout: slow_to_stopped_from_2000_ms }
+    expect run_command("compare whole whole --min-ms 5 --factor 100")
+      == CommandResult { stdout: slow_to_slow }
+  })
+}
+
+test "even the largest --min-ms keeps the changes that a missing worker could alter"
+    with scenarios {
+  with_tool(() => {
+    expect run_command("sample --stopped --without-worker 1 -o cut") == CommandResult {}
+    expect run_command("compare cut whole --min-ms 9223372036854775807").stdout.contains("""
+      Time over all workers: >=600.800 ms before, 1,654.300 ms after, change <=+1,053.500 ms
+       Change ms  Before ms  After ms  Execs before  Execs after  Was  Now  Step (unconfirmed)
+        <=-0.400    >=0.400         -           >=1            -   #1    -  Filter [name, 'O''Brien']
+      <=-600.000  >=600.000         -           >=1            -   #0    -  Scan ["orders, old"]
+      Left out: 12 changes under 9,223,372,036,854,775,807 ms, +1,653.900 ms in all.
+
+      """)
+  })
+}
+
+test "--min-ms takes a whole number from 0 to 2^63 - 1, and only for compare" with scenarios {
+  command = each(
+    "compare whole whole --min-ms -1",
+    "compare whole whole --min-ms 9223372036854775808",
+    "compare whole whole --min-ms 1.5",
+    "compare whole whole --min-ms 20ms",
+    "compare whole whole --min-ms=",
+    "compare whole whole --min-ms",
+    "show whole --min-ms 1",
+    "estimates whole --min-ms 1",
+    "redact whole -o new --min-ms 1",
+    "sample -o new --min-ms 1",
+  )
+  with_tool(() => {
+    refused = run_command(command)
+    expect refused.exit_code == 2 and refused.stdout == "" and refused.stderr.contains("--min-ms")
+  })
+}
+
 fn write_damaged_files() {
   write_file("text", "hello")
   write_file("broken.qpln", "QPLNH")
