@@ -10,25 +10,31 @@ fn compared(before: Capture, after: Capture, factor: Int = 10, min_ms: Count = 0
   Comparison(Report(before, factor), Report(after, factor)).text(min_ms)
 }
 
-fn expect_as_modeled(before: Query, after: Query, factor: Int) {
-  expect compared(before.capture(), after.capture(), factor)
-    == comparison_model.text(before, after, factor)
+fn expect_as_modeled(before: Query, after: Query, factor: Int, min_ms: Count) {
+  expect compared(before.capture(), after.capture(), factor, min_ms)
+    == comparison_model.text(before, after, factor, min_ms)
 }
+
+// The mixed pairs have changes of exactly 1 ms, and on both sides of the next two.
+const minimums: List<Count> = [0, 1, 2, 1234, Int.max_value()]
 
 test "the report matches a slow model, to the letter" (
   ours: World,
   theirs: World,
   seed: Int,
   extra: u8,
+  min_ms: Count,
 ) {
   (before, after) = queries.labeled(ours, theirs, seed)
-  expect_as_modeled(before, after, factor: 2 + Int(extra))
+  expect_as_modeled(before, after, factor: 2 + Int(extra), min_ms: 0)
+  expect_as_modeled(before, after, factor: 2 + Int(extra), min_ms: min_ms)
 }
 
 test "the report matches the model where changed, unchanged, whole and partial steps mix" {
+  min_ms = each(minimums)
   for seed in 0..300 {
     (before, after) = queries.mixed(seed)
-    expect_as_modeled(before, after, factor: 10)
+    expect_as_modeled(before, after, factor: 10, min_ms: min_ms)
   }
 }
 
@@ -65,18 +71,25 @@ fn total_change(printed: Str) -> Figure {
 // Each line's change, by what's in its columns Was and Now.
 fn listed_changes(printed: Str) -> List<((Text, Text), Figure)> {
   table = printed.split_text("\n\n").list()[1]
-  table.lines()[2..].map(line => {
+  table.lines().filter(line => line.contains("#")).map(line => {
     words = line.words().list()
     (("{words[5]}", "{words[6]}"), figure(words[0]))
   })
 }
 
-test "no step is listed twice, and the listed changes add up to the change in total time" {
+fn left_out_micros(printed: Str) -> Int {
+  sentence = printed.cut_text("Left out: ").1 else return 0
+  figure(sentence.words().list()[5]).micros
+}
+
+test "no step is listed twice, and the changes listed and left out add up to the total's" {
+  min_ms = each(minimums)
   for seed in 0..300 {
     (before, after) = queries.mixed(seed)
-    printed = compared(before.capture(), after.capture())
+    printed = compared(before.capture(), after.capture(), min_ms: min_ms)
     lines = listed_changes(printed)
-    expect lines.sum(line => line.1.micros) == total_change(printed).micros
+    expect lines.sum(line => line.1.micros) + left_out_micros(printed)
+      == total_change(printed).micros
     for column in [lines.map(line => line.0.0), lines.map(line => line.0.1)] {
       steps = column.filter(cell => cell != "-")
       expect Set.of(steps).size == steps.size
@@ -116,19 +129,34 @@ test "a missing worker alters no change that isn't marked, and no bound is on th
   }
 }
 
+test "whatever the missing workers did, what's left out is truly small and has the printed sum" {
+  min_ms = each(minimums)
+  for seed in 0..300 {
+    (before, after) = queries.mixed(seed)
+    printed = compared(before.capture(), after.capture(), min_ms: min_ms)
+    lines = Map.of_pairs(listed_changes(printed))
+    truth = compared(with_every_worker(before), with_every_worker(after))
+    hidden = listed_changes(truth).filter(line => not lines.has(line.0)).map(line => line.1.micros)
+    expect hidden.all(micros => micros.abs() < i128(min_ms) * 1000)
+    expect hidden.sum() == left_out_micros(printed)
+  }
+}
+
 // The drawn names have no brackets of their own.
 fn without_names(printed: Str) -> Text {
   printed.split('[').map(piece => "{piece.cut(']').1 else piece}").join("[]")
 }
 
 test "a pair that's redacted with --like compares as the originals do, but for the names" {
+  min_ms = each(minimums)
   for seed in 0..300 {
     (ours, theirs) = queries.mixed(seed)
     (before, after) = (ours.capture(), theirs.capture())
     safe_before = wire.encode(redact.without_private_names(before))
     safe_after = wire.encode(redact.without_private_names(after, like: before.names))
-    expect without_names(compared(wire.decode(safe_before), wire.decode(safe_after)))
-      == without_names(compared(before, after))
+    expect without_names(
+      compared(wire.decode(safe_before), wire.decode(safe_after), min_ms: min_ms)
+    ) == without_names(compared(before, after, min_ms: min_ms))
     expect not safe_before.contains("xxxx") and not safe_after.contains("xxxx")
   }
 }
@@ -156,6 +184,17 @@ test "the drawn pairs reach every kind of line" {
     "before: not flagged (unconfirmed)",
     "before: ~",
   ] {
+    expect reports.any(printed => printed.contains(sign))
+  }
+}
+
+test "the drawn pairs have one line left out, several and all" {
+  reports = List.filled_by(300, seed => {
+    (before, after) = queries.mixed(seed)
+    compared(before.capture(), after.capture(), min_ms: 2)
+  })
+
+  for sign in ["1 change under", "changes under", " ms\nLeft out", "ms, +", "ms, -", "ms, 0.000"] {
     expect reports.any(printed => printed.contains(sign))
   }
 }

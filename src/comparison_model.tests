@@ -1,17 +1,17 @@
-// What `compare` should print for two queries, from the ticket that asked for it. Like model.tests,
-// it calls none of the program's code.
+// What `compare` should print for two queries, from the tickets that asked for it. Like
+// model.tests, it calls none of the program's code.
 import unicode
 import ./model { Model, in_ms }
 import ./names { Name }
 import ./plan { StepId }
 import ./queries { Query }
 
-pub fn text(before: Query, after: Query, factor: Int) -> Text {
+pub fn text(before: Query, after: Query, factor: Int, min_ms: Int) -> Text {
   (earlier, later) = (time(before, before.world.ids()), time(after, after.world.ids()))
   about("Before", before)
     + about("After", after)
     + "\nTime over all workers: {earlier.text()} ms before, {later.text()} ms after, "
-    + "change {change(earlier, later)} ms\n{steps(before, after)}\nAfter: "
+    + "change {change(earlier, later)} ms\n{steps(before, after, min_ms)}\nAfter: "
     + bad_estimates(before, after, factor)
 }
 
@@ -56,7 +56,7 @@ fn cells(query: Query, ids: [StepId]) -> List<Text> {
   [time(query, ids).text(), mark + query.world.executions(id).with_commas(), "#{id}"]
 }
 
-fn steps(before: Query, after: Query) -> Text {
+fn steps(before: Query, after: Query, min_ms: Int) -> Text {
   pairs = queries.pairs(before, after)
   var lines: List<(List<StepId>, List<StepId>)> = pairs.map(((was, now)) => ([was], [now]))
   for id in before.world.ids() {
@@ -75,8 +75,21 @@ fn steps(before: Query, after: Query) -> Text {
     )
   )
 
-  rows = lines.filter_map(((was, now)) => row(before, was, after, now))
-  if rows.is_empty() { return "No step changed.\n" }
+  var rows = List<List<Text>>(), small = List<Int>()
+  for (was, now) in lines {
+    printed = row(before, was, after, now) else continue
+    (earlier, later) = (time(before, was), time(after, now))
+    micros = later.micros - earlier.micros
+    must_stay = earlier.is_bound or later.is_bound or printed[7].ends_with(" (values differ)")
+    if must_stay or micros.abs() >= i128(min_ms) * 1000 {
+      rows.push(printed)
+    } else {
+      small.push(micros)
+    }
+  }
+
+  if rows.is_empty() and small.is_empty() { return "No step changed.\n" }
+  if rows.is_empty() { return left_out(small, min_ms) }
   is_whole =
     [before, after].all(query => Model { world: query.world, factor: 10 }.missing().is_empty())
   last = if is_whole { "Step" } else { "Step (unconfirmed)" }
@@ -91,6 +104,14 @@ fn steps(before: Query, after: Query) -> Text {
     last,
   ]
   unicode.format_table([heading] + rows, List.filled(7, unicode.Align.right))
+    + left_out(small, min_ms)
+}
+
+fn left_out(micros: [Int], min_ms: Int) -> Text {
+  if micros.is_empty() { return "" }
+  noun = if micros.size == 1 { "change" } else { "changes" }
+  sum = change(Time { micros: 0, is_bound: false }, Time { micros: micros.sum(), is_bound: false })
+  "Left out: {micros.size.with_commas()} {noun} under {min_ms.with_commas()} ms, {sum} ms in all.\n"
 }
 
 fn row(before: Query, was: [StepId], after: Query, now: [StepId]) -> List<Text>? {
