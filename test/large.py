@@ -84,6 +84,11 @@ assert b"No step changed." in compared and compared.count(b"; before: 20x too lo
 compared = run("compare", "wide", "wide.safe")
 assert compared.count(b"  Append [secret]\n") == compared.count(b"  Append [table_0]\n") == SIZE + 1
 
+# Each of those lines is a change of exactly 1 ms.
+assert run("compare", "wide", "wide.safe", "--min-ms", "1") == compared
+left_out = f" ms\nLeft out: {2 * (SIZE + 1):,} changes under 2 ms, 0.000 ms in all.\n\n"
+assert left_out.encode() in run("compare", "wide", "wide.safe", "--min-ms", "2")
+
 # Every step has a name and a value of a megabyte, and the values differ only at the end.
 long = b"x" * 1_000_000
 for name in ["before", "after"]:
