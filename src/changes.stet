@@ -124,11 +124,13 @@ pub fn listed(before: Side, after: Side, pairs: Pairing) -> List<Line> {
   // No time is lost or counted twice.
   claim result.sum(one => one.change.micros)
     == after.own.sum(work => work.counters.micros) - before.own.sum(work => work.counters.micros)
+  claim increases(result) <= after.own.sum(work => work.counters.micros)
   claim every at in 1..result.size { result[at - 1].change.micros >= result[at].change.micros }
 
   // The sort is stable, so this is the order of ties.
   var lines = List<Line>()
   for now, was in pairs.was {
+    invariant increases(lines) <= after.own[..now].sum(work => work.counters.micros)
     invariant lines.sum(one => one.change.micros)
       == after.own[..now].sum(work => work.counters.micros) - counted(before.own, pairs, now, 0)
     invariant every id, partner in pairs.was {
@@ -157,6 +159,7 @@ pub fn listed(before: Side, after: Side, pairs: Pairing) -> List<Line> {
   }
 
   for was, now in pairs.now {
+    invariant increases(lines) <= after.own.sum(work => work.counters.micros)
     invariant lines.sum(one => one.change.micros)
       == after.own.sum(work => work.counters.micros)
         - counted(before.own, pairs, pairs.was.size, was)
@@ -205,12 +208,47 @@ fn Line.is_minor(self, min_ms: Count) -> Bool {
   @change.micros.abs() / 1000 < min_ms and @change.certainty is :exact and not @values_differ
 }
 
+spec fn Line.must_stay(self, min_ms: Int) -> Bool {
+  @change.micros >= min_ms * 1000
+    or @change.micros <= -min_ms * 1000
+    or @change.certainty is not :exact
+    or @values_differ
+}
+
+spec fn increases(lines: [Line]) -> Int { lines.sum(one => max(one.change.micros, 0)) }
+
+// Neither the increases alone nor the decreases alone come to more than a Change can hold.
+pub spec fn any_sum_fits(lines: [Line]) -> Bool {
+  saved = increases(lines) - lines.sum(one => one.change.micros)
+  increases(lines) <= Int.max_value() and saved <= Int.max_value()
+}
+
 // The lines that stay in the table, and the number and the sum of those that don't.
 pub data Shortlist { lines: List<Line>, left_out: Size, left_out_sum: Change }
 
 pub fn shortlist(lines: [Line], min_ms: Count) -> Shortlist {
+  proved require any_sum_fits(lines)
+  claim result.lines == lines.filter(one => one.must_stay(min_ms))
+  claim result.lines.size + result.left_out == lines.size
+
+  // No time is lost, and the sum needs no mark, since no marked change is in it.
+  claim result.lines.sum(one => one.change.micros) + result.left_out_sum.micros
+    == lines.sum(one => one.change.micros)
+  claim every one in lines {
+    if one.change.certainty is not :exact { result.lines.has(one) }
+  }
+
+  claim if min_ms == 0 { result.lines == lines and result.left_out == 0 }
+
   var kept = List<Line>(), micros = 0
-  for one in lines {
+  for at, one in lines {
+    invariant kept == lines[..at].filter(other => other.must_stay(min_ms))
+    invariant kept.sum(other => other.change.micros) + micros
+      == lines[..at].sum(other => other.change.micros)
+    invariant lines[..at].sum(other => other.change.micros) - increases(lines[..at])
+      <= micros
+      <= increases(lines[..at])
+
     if one.is_minor(min_ms) { micros += one.change.micros } else { kept.push(one) }
   }
 

@@ -12,8 +12,9 @@ pub type Comparison { before: Report, after: Report, pairs: Pairing, lines: List
   claim @pairs.now.size == @before.capture.plan.steps.size
   claim @pairs.was.size == @after.capture.plan.steps.size
   claim every line in @lines { line.is_from(@pairs) }
+  claim changes.any_sum_fits(@lines)
 
-  // The listed changes add up to the change in total time.
+  // The changes, small ones included, add up to the change in total time.
   claim @lines.sum(line => line.change.micros) == @after.total().micros - @before.total().micros
 
 pub fn Comparison.new(take before: Report, take after: Report) -> Comparison {
