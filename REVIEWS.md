@@ -61,3 +61,49 @@ Each of these is as the documents say, but could hurt a user.
 
 Two gaps that the owner has already settled are as described. A private name that's marked as
 built-in survives `redact`. A crafted capture of 1 MB made `show` print 776 MB, in 15 s and 1.5 GB.
+
+## 2027-01-08, at 849201d
+
+A second review, of what the first left out. No new bug was found. The bug above is still there.
+
+### What was tried
+- Every Unicode character in a name. No control code, line separator or direction mark got through.
+- 500 drawn captures. Changing the private names, even to ones like `table_1`, or redacting twice
+  gave the same copy, byte for byte. Reordering the pool, the workers' sections and the steps in
+  them changed nothing in `show` or `compare`.
+- Shapes that could be slow, 100,000 or more of each: values on one step of a wide plan, steps that
+  differ only in the order of their names or inputs, long names that differ only in the middle, uses
+  of one 10 MB name, and workers with widely spaced numbers. No command took over 2 seconds.
+- A capture that was being rewritten during 1,000 `show`s. Each printed one version or refused it.
+- A capture twice in one file, padded, or with its line ends converted. All were refused. So was a
+  5 GB file that isn't a capture, but only after 11 seconds and 5 GB of memory.
+- `redact` onto either of its inputs, past a limit on file size, and killed while writing. No file
+  was harmed. A kill leaves a hidden part of the redacted copy, which the next try removes.
+- Edges of `--factor`, `--like` and `sample`'s options, a capture with no worker's section, and a
+  missing worker beneath a shared step.
+
+### For the owner to decide
+Again, each is as the documents say, but could hurt a user. The numbers go on from those above.
+
+7. **Should a lookup that seldom matches be found?** A nested loop reads a scan of 100,000 rows,
+   rightly estimated, and an index scan with an estimate of 9 and (100, 100000, 900000). The index
+   scan is 9,000 times off, but isn't flagged, since less than one row counts as one. The loop, with
+   an estimate of 900,000 and 100 rows, only inherits that, yet it's named as the earliest, `9,000x
+   too high`. README.md gives this rule only in its list of proofs, and not under "An estimate is
+   bad".
+8. **Should `show` and `estimates` say that a query was stopped?** Only `compare` does. A scan with
+   an estimate of 50,000 and (40, 0, 300) is shown with 1 execution of 40.0 rows and no mark, and
+   `estimates` prints just `No estimate is off by 10x or more.` Nothing says why, or that the times
+   are those so far. `sample --stopped` has such a step, #2.
+9. **Should `compare` name a later bad estimate that's new?** In both captures a small scan is `10x
+   too high`. The join above it was right in BEFORE, but in AFTER it's 10,000x too low and takes
+   900 ms instead of 1. `compare` lists the time, but its only verdict is the scan's, `10x too high;
+   before: 10x too high`, which reads as if no estimate got worse.
+10. **Should `not flagged` be unconfirmed where the partner was stopped?** With the scan of question
+    8 as BEFORE, and (40, 1, 300) as AFTER, it prints `1,250x too high; before: not flagged`. The
+    mistake looks new, though the estimate and the rows are the same. The report's top does say that
+    BEFORE was stopped.
+11. **Should a worker's section be tied to its run?** Take the usual sample up to the end of its
+    first worker's section, and the other three sections from `sample --fast`. That's accepted, with
+    an unmarked total of 860.940 ms and #1 `14x too low`, which is true of neither run. The format
+    has nothing to tell this by.
