@@ -3,7 +3,10 @@ import server/scenarios {
   CommandResult, check_all_or_nothing, check_concurrent, read_file_bytes, run_command,
   start_command, write_file,
 }
-import ./plan { Step }
+import ./capture { Section }
+import ./counters { Counters }
+import ./names { Name }
+import ./plan { Plan, Step }
 
 // The machine starts with the sample in `whole`, and with worker 2's section lost in `partial`.
 fn with_tool(scene: fn()) {
@@ -610,6 +613,47 @@ test "--min-ms takes a whole number from 0 to 2^63 - 1, and only for compare" wi
   with_tool(() => {
     refused = run_command(command)
     expect refused.exit_code == 2 and refused.stdout == "" and refused.stderr.contains("--min-ms")
+  })
+}
+
+// Saves a capture whose only name is `orders`. Each step comes with a reading for each of its
+// workers, as rows, executions and microseconds.
+fn write_capture(name: Str, steps: [(Step, List<(Count, Count, Count)>)]) {
+  var sections = Map<WorkerId, Section>()
+  for id, (step, readings) in steps {
+    for at, (rows, executions, micros) in readings {
+      edit section = sections.get_or_insert(step.workers[at], Section {})
+      section.readings[id] = [Counters { rows, executions, micros }]
+    }
+  }
+
+  write_file(name, wire.encode(Capture {
+    revision: :increments,
+    names: [Name { kind: :table, text: "orders" }],
+    plan: Plan(steps.map(step => step.0)),
+    sections,
+  }))
+}
+
+const scan_orders = Step { operator: :scan, estimate: 1000, names: [0] }
+
+test "compare says that a query was stopped in a sort that had given no rows" with scenarios {
+  sort = Step { operator: :sort, estimate: 1000, inputs: [0] }
+  with_tool(() => {
+    write_capture("done", [(scan_orders, [(1000, 1, 1000)]), (sort, [(1000, 1, 9_000_000)])])
+    write_capture("cut", [(scan_orders, [(1000, 1, 1000)]), (sort, [(0, 0, 5_000_000)])])
+    expect run_command("compare done cut").stdout == """
+      Before: 2 steps, 1 worker, revision 2 (increments)
+      After: 2 steps, 1 worker, revision 2 (increments)
+      After: Stopped early, so its times are those so far.
+
+      Time over all workers: 9,001.000 ms before, 5,001.000 ms after, change -4,000.000 ms
+       Change ms  Before ms   After ms  Execs before  Execs after  Was  Now  Step
+      -4,000.000  9,000.000  5,000.000             1            0   #1   #1  Sort
+
+      After: No estimate is off by 10x or more.
+
+      """
   })
 }
 
