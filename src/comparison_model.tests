@@ -19,7 +19,7 @@ fn about(title: Str, query: Query) -> Text {
   shown = Model { world: query.world, factor: 10 }
   var printed = "{title}: {shown.annotated_plan().lines()[0]}\n"
   if not shown.missing().is_empty() { printed += "{title}: {shown.warning()}" }
-  if query.world.ids().any(id => query.world.unfinished(id) > 0) {
+  if query.world.was_stopped() {
     printed += "{title}: Stopped early, so its times are those so far.\n"
   }
 

@@ -97,6 +97,16 @@ pub fn World.unfinished(self, id: StepId) -> Int {
   })
 }
 
+// Some worker gave rows or took time, and finished no execution.
+pub fn World.is_interrupted(self, id: StepId) -> Bool {
+  @seen(id).any(begun => {
+    (begun.rows > 0 or begun.micros > 0)
+      and @seen(id).all(burst => burst.worker != begun.worker or burst.executions == 0)
+  })
+}
+
+pub fn World.was_stopped(self) -> Bool { @ids().any(id => @is_interrupted(id)) }
+
 // The same world, but these workers were stopped before they finished any execution.
 pub fn World.stopping(take self, workers: [Worker]) -> World {
   for edit draft in @drafts {
