@@ -15,8 +15,9 @@ pub data Capture {
 
 // One step's counters, over all of its workers. They're lower bounds if `is_partial`.
 pub data Work {
-  counters: Counters,    // as they were stored, so with only the executions that finished
-  unfinished: Size = 0,  // how many workers left an execution unfinished
+  counters: Counters,            // as they were stored, so with only the executions that finished
+  unfinished: Size = 0,          // how many workers left an execution unfinished
+  is_interrupted: Bool = false,  // a worker began the step, and finished no execution
   is_partial: Bool,
 }
 
@@ -41,10 +42,23 @@ pub spec fn Capture.left_unfinished(self, worker: WorkerId, id: StepId) -> Bool 
   @recorded(worker, id, :rows) > 0 and @recorded(worker, id, :executions) == 0
 }
 
+// Some worker began the step and finished no execution. Time alone shows that, though only rows
+// count as an unfinished execution.
+pub spec fn Capture.is_interrupted(self, id: StepId) -> Bool {
+  step = @plan.steps.get(id) else return false
+  step.workers.any(worker => @was_cut_off(worker, id))
+}
+
+spec fn Capture.was_cut_off(self, worker: WorkerId, id: StepId) -> Bool {
+  @recorded(worker, id, :executions) == 0
+    and (@recorded(worker, id, :rows) > 0 or @recorded(worker, id, :micros) > 0)
+}
+
 pub spec fn Capture.is_work_of(self, id: StepId, work: Work) -> Bool {
   step = @plan.steps.get(id) else return false
   work.is_partial == step.workers.any(worker => not @sections.has(worker))
     and work.unfinished == step.workers.count(worker => @left_unfinished(worker, id))
+    and work.is_interrupted == @is_interrupted(id)
     and every counter: Counter {
       work.counters.value(counter) == step.workers.sum(worker => @recorded(worker, id, counter))
     }
@@ -69,22 +83,26 @@ pub fn Capture.work(self, id: StepId) -> Work {
   claim if succeeds { @is_work_of(id, result) }
 
   workers = @plan.steps[id].workers
-  var total = Counters {}, unfinished = 0
+  var total = Counters {}, unfinished = 0, is_interrupted = false
   for at, worker in workers {
     invariant every counter: Counter {
       total.value(counter) == workers[..at].sum(done => @recorded(done, id, counter))
     }
 
     invariant unfinished == workers[..at].count(done => @left_unfinished(done, id))
+    invariant is_interrupted == workers[..at].any(done => @was_cut_off(done, id))
 
     section = @sections.get(worker) else continue
     readings = section.readings.get(id) else continue
     stored = @revision.total(readings)
     total = total.plus(stored)
-    if stored.rows > 0 and stored.executions == 0 { unfinished += 1 }
+    if stored.executions > 0 { continue }
+    if stored.rows > 0 { unfinished += 1 }
+    if stored.rows > 0 or stored.micros > 0 { is_interrupted = true }
   }
 
-  Work { counters: total, unfinished, is_partial: workers.any(worker => not @sections.has(worker)) }
+  is_partial = workers.any(worker => not @sections.has(worker))
+  Work { counters: total, unfinished, is_interrupted, is_partial }
 }
 
 // This capture is `whole` with any of its sections lost.

@@ -56,3 +56,14 @@ test "a worker that finished an execution, or gave no rows, has none unfinished"
   seen.sections[2].readings[0] = [Counters { micros: 100 }]
   expect seen.work(0).unfinished == 0 and seen.work(0).executions() == 1
 }
+
+test "a step is interrupted if one worker's readings come to rows or time, and no execution" {
+  var seen = Capture { ..parallel_scan(), revision: each(Revision.all) }
+  (worker, begun) = (each(1, 2), each(Counters { rows: 1 }, Counters { micros: 1 }))
+  seen.sections[worker].readings[0] = seen.revision.readings([begun, Counters {}])
+  expect seen.work(0).is_interrupted and not seen.work(1).is_interrupted
+  seen.sections[worker].readings[0] = seen.revision.readings([Counters { executions: 1 }, begun])
+  expect not seen.work(0).is_interrupted
+  seen.sections[worker].readings[0] = [Counters {}]
+  expect not seen.work(0).is_interrupted
+}

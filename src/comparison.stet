@@ -45,7 +45,7 @@ pub fn Comparison.text(self, min_ms: Count) -> Text {
 
 fn about(title: Str, side: Report) -> Text {
   var text = side.summary() + side.warning()
-  if side.profile.own.any(work => work.unfinished > 0) {
+  if side.profile.own.any(work => work.is_interrupted) {
     text += "Stopped early, so its times are those so far.\n"
   }
 
