@@ -657,6 +657,19 @@ test "compare says that a query was stopped in a sort that had given no rows" wi
   })
 }
 
+test "a step isn't called too high while a worker is stuck in it with no rows yet" with scenarios {
+  command = each("show FILE", "estimates FILE", "compare FILE FILE")
+  scan = Step { ..scan_orders, workers: [0, 1] }
+  with_tool(() => {
+    write_capture("done", [(scan, [(5, 1, 1000), (0, 1, 9_000_000)])])
+    expect run_command(command.replace("FILE", "done")).stdout.contains("400x too high")
+
+    write_capture("stuck", [(scan, [(5, 1, 1000), (0, 0, 9_000_000)])])
+    printed = run_command(command.replace("FILE", "stuck"))
+    expect printed.exit_code == 0 and not printed.stdout.contains("x too ")
+  })
+}
+
 fn write_damaged_files() {
   write_file("text", "hello")
   write_file("broken.qpln", "QPLNH")
