@@ -147,7 +147,8 @@ pub proof fn stopped_steps_are_judged_fairly(
     any worker in step.workers { averages_at_least(capture, worker, id, far_more) }
   }
 
-  claim if step.workers.any(worker => capture.left_unfinished(worker, id)) { direction != :high }
+  // A worker that was cut off might still have given the rows, even if it had given none yet.
+  claim if capture.is_interrupted(id) { direction != :high }
 
   average_is_among_workers(capture, step.workers, id, far_more)
 }

@@ -141,6 +141,6 @@ pub fn World.beneath(self, top: StepId) -> Set<StepId> {
 pub fn World.is_badly_wrong(self, id: StepId, factor: Int) -> Bool {
   runs = @executions(id)
   (actual, estimated) = (max(@rows(id), runs), max(Int(@drafts[id].estimate), 1) * runs)
-  is_too_high = estimated >= factor * actual and @unfinished(id) == 0
+  is_too_high = estimated >= factor * actual and not @is_interrupted(id)
   runs > 0 and (actual >= factor * estimated or is_too_high)
 }
