@@ -19,7 +19,8 @@
 7. A damaged capture is refused and not misread, and no file of mine is ever overwritten.
 8. A step that gave far more rows than estimated is found even if it never finished, and one is
    never blamed because many workers each left an execution unfinished.
-9. A step with an unfinished execution is never called too high.
+9. An *interrupted* step is never called too high. That's one for which some worker's readings come
+   to no executions, but some rows or some time.
 10. I can always tell where each printed name ends, so none passes for two names or for a verdict.
 11. In a comparison, every step of each capture counts exactly once, so the listed changes and the
     sum of those left out add up to the change in total time.
@@ -29,8 +30,7 @@
     away no private name.
 14. Without `--min-ms`, or with 0, no change is left out for being small, and there's no `Left out`
     sentence.
-15. `compare` says that a capture was stopped early exactly when it has an *interrupted* step: one
-    for which some worker's readings come to no executions, but some rows or some time.
+15. `compare` says that a capture was stopped early exactly when it has an interrupted step.
 
 ## Other rules
 - A damaged worker's section refuses the whole file, even if it has only lost its last byte.

@@ -19,7 +19,7 @@ pub data Work {
   unfinished: Size = 0,          // how many workers left an execution unfinished
   is_interrupted: Bool = false,  // a worker began the step, and finished no execution
   is_partial: Bool,
-}
+} where unfinished == 0 or is_interrupted
 
 // All the executions, finished or not. The finished ones alone may fill an Int.
 pub fn Work.executions(self) -> u64 {

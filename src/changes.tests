@@ -37,7 +37,7 @@ test "a pair is left out only if its times and executions are the same and unmar
 }
 
 test "executions are compared as they're printed, whether or not they finished" {
-  stopped = Work { ..took(5, executions: 0), unfinished: 1 }
+  stopped = Work { ..took(5, executions: 0), unfinished: 1, is_interrupted: true }
   expect lines_for([(0, took(5))], [(0, stopped)]).is_empty()
   expect lines_for([(0, took(5, executions: 0))], [(0, stopped)]).size == 1
 }

@@ -17,7 +17,7 @@ pub fn judge(estimate: Count, actual: Work, factor: Factor) -> Miss? {
   spec delivered = max(actual.counters.rows, actual.executions())
   claim (result?.direction == :low) == (actual.executions() > 0 and delivered >= factor * promised)
   claim (result?.direction == :high)
-    == (actual.executions() > 0 and actual.unfinished == 0 and promised >= factor * delivered)
+    == (actual.executions() > 0 and not actual.is_interrupted and promised >= factor * delivered)
   claim if result is some(miss) {
     match miss.direction {
       :low => miss.times == delivered / promised
@@ -36,8 +36,8 @@ pub fn judge(estimate: Count, actual: Work, factor: Factor) -> Miss? {
     return Miss { direction: :low, times: Int(found / expected) }
   }
 
-  // An execution that never finished might have gone on to give more rows.
-  if actual.unfinished == 0 and expected / found >= factor {
+  // An interrupted step might have gone on to give more rows.
+  if not actual.is_interrupted and expected / found >= factor {
     return Miss { direction: :high, times: Int(expected / found) }
   }
 

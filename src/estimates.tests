@@ -3,11 +3,9 @@ import ./samples
 import ./worlds { World }
 
 fn verdict(estimate: Count, rows: Count, executions: Count, unfinished: Size = 0) -> Miss? {
-  judge(
-    estimate,
-    Work { counters: Counters { rows, executions }, unfinished, is_partial: false },
-    10,
-  )
+  stored = Counters { rows, executions }
+  work = Work { counters: stored, unfinished, is_interrupted: unfinished > 0, is_partial: false }
+  judge(estimate, work, 10)
 }
 
 test "a repeated step is judged by one execution" {
