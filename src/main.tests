@@ -292,6 +292,7 @@ test "a redacted copy has no private name, and shows the same plan and figures" 
 
 const stopped_plan = """
   4 steps, 3 workers, revision 2 (increments)
+  Stopped early, so its times are those so far.
 
    Total ms     Own ms    Rows  Execs  Rows/exec  Estimate  Step
   1,501.400      0.100       0      0          -        20  #3 Hash join
@@ -311,6 +312,7 @@ const stopped_plan = """
   """
 
 const stopped_estimates = """
+  Stopped early, so its times are those so far.
   Earliest estimates that are off by 10x or more:
     #0 Scan ["orders, old"]: 4,000x too low
       rows per execution: 10 estimated, 40,000.0 actual; executions: 2
@@ -331,6 +333,7 @@ test "both reports count a stopped query's unfinished executions, and quote its 
 
 const stopped_partial_estimates = """
   No section from worker 1: >= marks a lower bound, and ~ could go either way.
+  Stopped early, so its times are those so far.
   Earliest estimates that are off by 10x or more:
     #0 Scan ["orders, old"]: ~3,000x too low (unconfirmed)
       rows per execution: 10 estimated, ~30,000.0 actual; executions: >=1
@@ -343,6 +346,7 @@ const stopped_partial_estimates = """
 const stopped_redacted_plan = """
   4 steps, 3 workers, revision 1 (running totals)
   No section from worker 1: >= marks a lower bound, and ~ could go either way.
+  Stopped early, so its times are those so far.
 
    Total ms     Own ms      Rows  Execs  Rows/exec  Estimate  Step
   >=600.800      0.100         0      0          -        20  #3 Hash join
@@ -369,6 +373,42 @@ test "a stopped query is judged in revision 1, without a worker, and once it's r
     expect run_command("estimates old") == CommandResult { stdout: stopped_partial_estimates }
     expect run_command("redact old -o safe") == CommandResult {}
     expect run_command("show safe") == CommandResult { stdout: stopped_redacted_plan }
+  })
+}
+
+const leader_only_estimates = """
+  No section from workers 1, 2: >= marks a lower bound, and ~ could go either way.
+  Stopped early, so its times are those so far.
+  No estimate is off by 10x or more for the workers that reported.
+
+  """
+
+const leader_only_plan = """
+  4 steps, 3 workers, revision 1 (running totals)
+  No section from workers 1, 2: >= marks a lower bound, and ~ could go either way.
+  Stopped early, so its times are those so far.
+
+  Total ms   Own ms  Rows  Execs  Rows/exec  Estimate  Step
+   >=0.400    0.100     0      0          -        20  #3 Hash join
+   >=0.000  >=0.000   >=0    >=0          ?        10  ├─ #1 Filter [name, 'O''Brien']
+   >=0.000  >=0.000   >=0    >=0          ?        10  │  └─ #0 Scan ["orders, old"]
+     0.300    0.300    40      1       40.0    50,000  └─ #2 Scan [refunds]
+
+  Time over all workers: >=0.400 ms
+  Own ms   Share  Slowest steps (unconfirmed)
+   0.300  ~75.0%  #2 Scan [refunds]
+   0.100  ~25.0%  #3 Hash join
+
+  """
+
+const sample_leader_only = "sample --stopped --revision 1 --without-worker 1 --without-worker 2"
+
+test "both reports say that a query was stopped, after they warn of missing workers"
+    with scenarios {
+  with_tool(() => {
+    expect run_command("{sample_leader_only} -o cut") == CommandResult {}
+    expect run_command("estimates cut") == CommandResult { stdout: leader_only_estimates }
+    expect run_command("show cut --factor 2") == CommandResult { stdout: leader_only_plan }
   })
 }
 
@@ -667,6 +707,17 @@ test "a step isn't called too high while a worker is stuck in it with no rows ye
     write_capture("stuck", [(scan, [(5, 1, 1000), (0, 0, 9_000_000)])])
     printed = run_command(command.replace("FILE", "stuck"))
     expect printed.exit_code == 0 and not printed.stdout.contains("x too ")
+  })
+}
+
+test "estimates doesn't pass a stopped query as if all were well" with scenarios {
+  with_tool(() => {
+    write_capture("cut", [(Step { ..scan_orders, estimate: 50_000 }, [(40, 0, 300)])])
+    expect run_command("estimates cut").stdout == """
+      Stopped early, so its times are those so far.
+      No estimate is off by 10x or more.
+
+      """
   })
 }
 
