@@ -18,11 +18,7 @@ pub fn text(before: Query, after: Query, factor: Int, min_ms: Int) -> Text {
 fn about(title: Str, query: Query) -> Text {
   shown = Model { world: query.world, factor: 10 }
   var printed = "{title}: {shown.annotated_plan().lines()[0]}\n"
-  if not shown.missing().is_empty() { printed += "{title}: {shown.warning()}" }
-  if query.world.was_stopped() {
-    printed += "{title}: Stopped early, so its times are those so far.\n"
-  }
-
+  for line in shown.warning().lines() { printed += "{title}: {line}\n" }
   printed
 }
 

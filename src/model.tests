@@ -59,6 +59,16 @@ pub fn Model.missing(self) -> List<Int> {
 }
 
 pub fn Model.warning(self) -> Text {
+  stopped = if @world.was_stopped() {
+    "Stopped early, so its times are those so far.\n"
+  } else {
+    ""
+  }
+
+  @missing_sections() + stopped
+}
+
+fn Model.missing_sections(self) -> Text {
   named = match @missing() {
     [a] => "worker {a}"
     [a, b] => "workers {a}, {b}"

@@ -92,6 +92,9 @@ pub fn Report.summary(self) -> Text {
 }
 
 pub fn Report.warning(self) -> Text {
+  claim result.ends_with("Stopped early, so its times are those so far.\n")
+    == any id in 0..@capture.plan.steps.size { @capture.is_interrupted(id) }
+
   missing = @capture.missing_workers().map(worker => "{worker}")
   if missing.is_empty() { return "" }
   noun = if missing.size == 1 { "worker" } else { "workers" }
