@@ -30,7 +30,7 @@
     away no private name.
 14. Without `--min-ms`, or with 0, no change is left out for being small, and there's no `Left out`
     sentence.
-15. `compare` says that a capture was stopped early exactly when it has an interrupted step.
+15. Every report says that a capture was stopped early exactly when it has an interrupted step.
 
 ## Other rules
 - A damaged worker's section refuses the whole file, even if it has only lost its last byte.

@@ -44,11 +44,7 @@ pub fn Comparison.text(self, min_ms: Count) -> Text {
 }
 
 fn about(title: Str, side: Report) -> Text {
-  var text = side.summary() + side.warning()
-  if side.profile.own.any(work => work.is_interrupted) {
-    text += "Stopped early, so its times are those so far.\n"
-  }
-
+  text = side.summary() + side.warning()
   text.lines().map(line => "{title}: {line}\n").join("")
 }
 

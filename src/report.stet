@@ -91,10 +91,20 @@ pub fn Report.summary(self) -> Text {
   "{steps}, {workers}, revision {@capture.revision.number} ({@capture.revision.meaning})\n"
 }
 
+// The lines that every report has near its top, if the capture isn't the whole of a finished run.
 pub fn Report.warning(self) -> Text {
   claim result.ends_with("Stopped early, so its times are those so far.\n")
     == any id in 0..@capture.plan.steps.size { @capture.is_interrupted(id) }
 
+  var text = @missing_sections()
+  if @profile.own.any(work => work.is_interrupted) {
+    text += "Stopped early, so its times are those so far.\n"
+  }
+
+  text
+}
+
+fn Report.missing_sections(self) -> Text {
   missing = @capture.missing_workers().map(worker => "{worker}")
   if missing.is_empty() { return "" }
   noun = if missing.size == 1 { "worker" } else { "workers" }
