@@ -721,6 +721,44 @@ test "estimates doesn't pass a stopped query as if all were well" with scenarios
   })
 }
 
+// What `estimates` says of a nested loop whose lookup is estimated at 9 rows.
+fn lookup_estimates(lookup: (Count, Count, Count)) -> Text {
+  write_capture("loop", [
+    (Step { operator: :scan, estimate: 100_000 }, [(100_000, 1, 1000)]),
+    (Step { operator: :index_scan, estimate: 9 }, [lookup]),
+    (Step { operator: :nested_loop, estimate: 900_000, inputs: [0, 1] }, [(100, 1, 1000)]),
+  ])
+
+  run_command("estimates loop").stdout
+}
+
+test "a lookup that seldom matches is blamed, and not the loop above it" with scenarios {
+  with_tool(() => {
+    expect lookup_estimates((100, 100_000, 900_000)) == """
+      Earliest estimates that are off by 10x or more:
+        #1 Index scan: 9,000x too high
+          rows per execution: 9 estimated, 0.0 actual; executions: 100,000
+
+      Later ones, which may have inherited the mistake:
+        #2 Nested loop: 9,000x too high, after #1
+
+      """
+    expect lookup_estimates((0, 100_000, 900_000)).lines()[1]
+      == "  #1 Index scan: 900,000x too high"
+    expect lookup_estimates((0, 1, 1000)).lines()[1] == "  #2 Nested loop: 9,000x too high"
+  })
+}
+
+test "the largest miss that a capture can hold is printed in full" with scenarios {
+  command = each("show most", "estimates most", "compare most most")
+  most = Int.max_value()
+  with_tool(() => {
+    write_capture("most", [(Step { ..scan_orders, estimate: most }, [(0, most, 0)])])
+    expect run_command(command).stdout
+      .contains(" 85,070,591,730,234,615,847,396,907,784,232,501,249x too high")
+  })
+}
+
 fn write_damaged_files() {
   write_file("text", "hello")
   write_file("broken.qpln", "QPLNH")
