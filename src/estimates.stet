@@ -28,6 +28,18 @@ pub fn judge(estimate: Count, actual: Work, factor: Factor) -> Miss? {
   // An estimate that's right for each execution is never blamed, however often the step runs.
   claim if actual.counters.rows == estimate * actual.executions() { result is none }
 
+  // A lookup that's expected to give several rows is found if it seldom matches.
+  spec seldom_matches =
+    actual.executions() >= factor and actual.executions() >= factor * actual.counters.rows
+  claim if estimate >= 2 and seldom_matches and not actual.is_interrupted {
+    result?.direction == :high
+  }
+
+  // An estimate is at least as far too high as it's said to be, and could have been lower.
+  claim if result is some(miss) and miss.direction is :high {
+    estimate >= 2 and miss.times * actual.counters.rows <= estimate * actual.executions()
+  }
+
   executions = i128(actual.executions())
   if executions == 0 { return none }
   expected = i128(max(estimate, 1)) * executions

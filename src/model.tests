@@ -145,10 +145,8 @@ fn Model.average(self, id: StepId) -> Text {
 }
 
 pub fn Model.miss(self, id: StepId) -> Text {
-  actual = max(@world.rows(id), @world.executions(id))
-  estimated = max(Int(@world.drafts[id].estimate), 1) * @world.executions(id)
-  times = max(actual, estimated) / min(actual, estimated)
-  direction = if estimated < actual { "low" } else { "high" }
+  (low, high) = (@world.times_too_low(id), @world.times_too_high(id))
+  (times, direction) = if low >= @factor { (low, "low") } else { (high, "high") }
   "{@roughly(id)}{times.with_commas()}x too {direction}"
     + if @is_unsure(id) { " (unconfirmed)" } else { "" }
 }

@@ -57,6 +57,12 @@ test "both reports match the model when some workers, or all of them, were stopp
   }
 }
 
+test "both reports match the model when steps give less than a row for each execution" {
+  for seed in 0..100 {
+    expect_as_modeled(worlds.mixed(seed).seldom_matching(), factor: 10)
+  }
+}
+
 test "an unfinished execution is counted even on top of the most that a capture can store" {
   var stopped = samples.stopped(:increments)
   stopped.sections[1].readings[1] = [Counters { executions: Int.max_value() }]

@@ -118,6 +118,15 @@ pub fn World.stopping(take self, workers: [Worker]) -> World {
   self
 }
 
+// The same world, but the same rows took 85 times as many executions. A mixed world's still fit.
+pub fn World.seldom_matching(take self) -> World {
+  for edit draft in @drafts {
+    for edit burst in draft.bursts { burst.executions *= 85 }
+  }
+
+  self
+}
+
 pub fn World.ids(self) -> List<StepId> { List.filled_by(@drafts.size, id => id) }
 
 pub fn World.first_reader(self, id: StepId) -> StepId? {
@@ -139,8 +148,16 @@ pub fn World.beneath(self, top: StepId) -> Set<StepId> {
 }
 
 pub fn World.is_badly_wrong(self, id: StepId, factor: Int) -> Bool {
-  runs = @executions(id)
-  (actual, estimated) = (max(@rows(id), runs), max(Int(@drafts[id].estimate), 1) * runs)
-  is_too_high = estimated >= factor * actual and not @is_interrupted(id)
-  runs > 0 and (actual >= factor * estimated or is_too_high)
+  @times_too_low(id) >= factor or @times_too_high(id) >= factor
+}
+
+pub fn World.times_too_low(self, id: StepId) -> Int {
+  if @executions(id) == 0 { return 0 }
+  @rows(id) / @executions(id) / max(Int(@drafts[id].estimate), 1)
+}
+
+pub fn World.times_too_high(self, id: StepId) -> Int {
+  if @drafts[id].estimate <= 1 or @is_interrupted(id) { return 0 }
+  in_all = Int(@drafts[id].estimate) * @executions(id)
+  if @rows(id) == 0 { in_all } else { in_all / @rows(id) }
 }
