@@ -10,7 +10,7 @@
 ## Rules that must always hold
 1. A shared step's work is counted exactly once in the totals.
 2. A step is never blamed for running many times: its estimate is compared with its rows per
-   execution.
+   execution, so one that's right for each execution is never blamed.
 3. If a worker's section is missing, every figure, ranking and verdict that it could change is
    marked, and a lower bound is never above the true figure.
 4. The same run gives the same figures, whether it was stored as running totals or as increments.
@@ -31,6 +31,8 @@
 14. Without `--min-ms`, or with 0, no change is left out for being small, and there's no `Left out`
     sentence.
 15. Every report says that a capture was stopped early exactly when it has an interrupted step.
+16. A lookup that's estimated at two rows or more, and seldom matches, is found unless it was
+    interrupted.
 
 ## Other rules
 - A damaged worker's section refuses the whole file, even if it has only lost its last byte.

@@ -8,16 +8,16 @@ import ./profile { Profile, lost_sections_bound_the_profile }
 pub type Factor = Int where it >= 2
 
 pub type Direction = low | high
-pub data Miss { direction: Direction, times: Int }  // `times` is rounded down
+pub data Miss { direction: Direction, times: i128 }  // `times` is rounded down
 
-// Compares an estimate with the actual rows per execution. Either counts as 1 if it's below 1, so
-// that a lookup which seldom matches isn't called infinitely wrong.
+// Compares an estimate with the actual rows per execution. So that none is called infinitely wrong,
+// an estimate of 0 counts as 1, and a step with no rows is judged as if it gave one in all.
 pub fn judge(estimate: Count, actual: Work, factor: Factor) -> Miss? {
   spec promised = max(estimate, 1) * actual.executions()
-  spec delivered = max(actual.counters.rows, actual.executions())
+  spec delivered = max(actual.counters.rows, 1)
   claim (result?.direction == :low) == (actual.executions() > 0 and delivered >= factor * promised)
   claim (result?.direction == :high)
-    == (actual.executions() > 0 and not actual.is_interrupted and promised >= factor * delivered)
+    == (estimate >= 2 and not actual.is_interrupted and promised >= factor * delivered)
   claim if result is some(miss) {
     match miss.direction {
       :low => miss.times == delivered / promised
@@ -43,14 +43,12 @@ pub fn judge(estimate: Count, actual: Work, factor: Factor) -> Miss? {
   executions = i128(actual.executions())
   if executions == 0 { return none }
   expected = i128(max(estimate, 1)) * executions
-  found = max(i128(actual.counters.rows), executions)
-  if found / expected >= factor {
-    return Miss { direction: :low, times: Int(found / expected) }
-  }
+  found = i128(max(actual.counters.rows, 1))
+  if found / expected >= factor { return Miss { direction: :low, times: found / expected } }
 
-  // An interrupted step might have gone on to give more rows.
-  if not actual.is_interrupted and expected / found >= factor {
-    return Miss { direction: :high, times: Int(expected / found) }
+  // A planner can't estimate a fraction of a row, and an interrupted step might have given more.
+  if estimate >= 2 and not actual.is_interrupted and expected / found >= factor {
+    return Miss { direction: :high, times: expected / found }
   }
 
   none

@@ -20,10 +20,19 @@ test "the factor itself is badly wrong, and just under it isn't" {
   expect verdict(50, rows: 16, executions: 3) is none
 }
 
-test "less than a row counts as one, and a step that never ran isn't judged" {
-  expect verdict(1, rows: 2, executions: 1000) is none
+test "an average below one row is judged as it is" {
+  expect verdict(2, rows: 200, executions: 1000) == Miss { direction: :high, times: 10 }
+  expect verdict(2, rows: 201, executions: 1000) is none
+}
+
+test "an estimate of 0 or 1 is never too high" {
+  expect verdict(each(0, 1), rows: each(0, 2), executions: each(1000, Int.max_value())) is none
+}
+
+test "an estimate or a total of no rows counts as one, and a step that never ran isn't judged" {
   expect verdict(0, rows: 9, executions: 1) is none
   expect verdict(500, rows: 0, executions: 1) == Miss { direction: :high, times: 500 }
+  expect verdict(500, rows: 0, executions: 3) == Miss { direction: :high, times: 1500 }
   expect verdict(500, rows: 0, executions: 0) is none
 }
 

@@ -227,6 +227,6 @@ pub fn Report.miss(self, id: StepId) -> Text? {
 
   finding = @findings[id]
   miss = try finding.miss
-  times = figures.ratio(miss.times.with_commas(), @profile.own[id].is_partial)
+  times = figures.ratio("{miss.times}".with_commas(), @profile.own[id].is_partial)
   figures.verdict("{times}x too {miss.direction.name}", finding.is_unconfirmed)
 }
