@@ -453,6 +453,11 @@ const fast_to_slow = """
     #1 Filter [country, 'NZ', city, 'Wellington']: 40x too low; before: not flagged
     #7 Scan [refunds]: 41x too high; before: 41x too high
 
+  After: Later ones, which may have inherited the mistake:
+    #3 Nested loop: 40x too low, after #1; before: not flagged
+    #4 Gather: 40x too low, after #1; before: not flagged
+    #5 Materialize [local_orders]: 40x too low, after #1; before: not flagged
+
   """
 
 test "compare shows where the time went, and which bad estimate is new" with scenarios {
@@ -510,6 +515,9 @@ const stopped_to_redacted = """
   After: Earliest estimates that are off by 10x or more:
     #0 Scan [table_13]: ~3,000x too low (unconfirmed); before: no such step
 
+  After: Later ones, which may have inherited the mistake:
+    #1 Filter [column_14, 'value_15']: ~300x too low (unconfirmed), after #0; before: no such step
+
   """
 
 test "compare lists unpaired steps, and marks what a missing worker could change" with scenarios {
@@ -550,6 +558,11 @@ const fast_to_slow_from_20_ms = """
   After: Earliest estimates that are off by 10x or more:
     #1 Filter [country, 'NZ', city, 'Wellington']: 40x too low; before: not flagged
     #7 Scan [refunds]: 41x too high; before: 41x too high
+
+  After: Later ones, which may have inherited the mistake:
+    #3 Nested loop: 40x too low, after #1; before: not flagged
+    #4 Gather: 40x too low, after #1; before: not flagged
+    #5 Materialize [local_orders]: 40x too low, after #1; before: not flagged
 
   """
 
@@ -599,6 +612,9 @@ const slow_to_stopped_from_2000_ms = """
   After: Earliest estimates that are off by 10x or more:
     #0 Scan ["orders, old"]: 4,000x too low; before: no such step
 
+  After: Later ones, which may have inherited the mistake:
+    #1 Filter [name, 'O''Brien']: 400x too low, after #0; before: no such step
+
   """
 
 const slow_to_slow = """
@@ -619,6 +635,93 @@ test "compare tells leaving every line out from having none" with scenarios {
       == CommandResult { stdout: slow_to_stopped_from_2000_ms }
     expect run_command("compare whole whole --min-ms 5 --factor 100")
       == CommandResult { stdout: slow_to_slow }
+  })
+}
+
+const leader_only_to_stopped = """
+  Before: 4 steps, 3 workers, revision 1 (running totals)
+  Before: No section from workers 1, 2: >= marks a lower bound, and ~ could go either way.
+  Before: Stopped early, so its times are those so far.
+  After: 4 steps, 3 workers, revision 2 (increments)
+  After: Stopped early, so its times are those so far.
+
+  Time over all workers: >=0.400 ms before, 1,501.400 ms after, change <=+1,501.000 ms
+     Change ms  Before ms   After ms  Execs before  Execs after  Was  Now  Step (unconfirmed)
+  <=+1,500.000    >=0.000  1,500.000           >=0            2   #0   #0  Scan ["orders, old"]
+      <=+1.000    >=0.000      1.000           >=0            2   #1   #1  Filter [name, 'O''Brien']
+
+  After: Earliest estimates that are off by 10x or more:
+    #0 Scan ["orders, old"]: 4,000x too low; before: not flagged (unconfirmed)
+
+  After: Later ones, which may have inherited the mistake:
+    #1 Filter [name, 'O''Brien']: 400x too low, after #0; before: not flagged (unconfirmed)
+
+  """
+
+const stopped_to_leader_only = """
+  Before: 4 steps, 3 workers, revision 2 (increments)
+  Before: Stopped early, so its times are those so far.
+  After: 4 steps, 3 workers, revision 1 (running totals)
+  After: No section from workers 1, 2: >= marks a lower bound, and ~ could go either way.
+  After: Stopped early, so its times are those so far.
+
+  Time over all workers: 1,501.400 ms before, >=0.400 ms after, change >=-1,501.000 ms
+     Change ms  Before ms  After ms  Execs before  Execs after  Was  Now  Step (unconfirmed)
+      >=-1.000      1.000   >=0.000             2          >=0   #1   #1  Filter [name, 'O''Brien']
+  >=-1,500.000  1,500.000   >=0.000             2          >=0   #0   #0  Scan ["orders, old"]
+
+  After: No estimate is off by 10x or more for the workers that reported.
+
+  """
+
+test "compare lists AFTER's later bad estimates, and not BEFORE's" with scenarios {
+  with_tool(() => {
+    expect run_command("{sample_leader_only} -o cut") == CommandResult {}
+    expect run_command("sample --stopped -o stopped") == CommandResult {}
+    expect run_command("compare cut stopped") == CommandResult { stdout: leader_only_to_stopped }
+    expect run_command("compare stopped cut --min-ms 2000")
+      == CommandResult { stdout: stopped_to_leader_only }
+  })
+}
+
+const stopped_to_stopped = """
+  Before: 4 steps, 3 workers, revision 2 (increments)
+  Before: Stopped early, so its times are those so far.
+  After: 4 steps, 3 workers, revision 2 (increments)
+  After: Stopped early, so its times are those so far.
+
+  Time over all workers: 1,501.400 ms before, 1,501.400 ms after, change 0.000 ms
+  No step changed.
+
+  After: Earliest estimates that are off by 10x or more:
+    #0 Scan ["orders, old"]: 4,000x too low; before: 4,000x too low
+
+  After: Later ones, which may have inherited the mistake:
+    #1 Filter [name, 'O''Brien']: 400x too low, after #0; before: 400x too low
+
+  """
+
+const stopped_to_stopped_by_401 = """
+  Before: 4 steps, 3 workers, revision 2 (increments)
+  Before: Stopped early, so its times are those so far.
+  After: 4 steps, 3 workers, revision 2 (increments)
+  After: Stopped early, so its times are those so far.
+
+  Time over all workers: 1,501.400 ms before, 1,501.400 ms after, change 0.000 ms
+  No step changed.
+
+  After: Earliest estimates that are off by 401x or more:
+    #0 Scan ["orders, old"]: 4,000x too low; before: 4,000x too low
+
+  """
+
+test "compare gives a later estimate's old verdict, and no heading if there are none"
+    with scenarios {
+  with_tool(() => {
+    expect run_command("sample --stopped -o stopped") == CommandResult {}
+    expect run_command("compare stopped stopped") == CommandResult { stdout: stopped_to_stopped }
+    expect run_command("compare stopped stopped --factor 401")
+      == CommandResult { stdout: stopped_to_stopped_by_401 }
   })
 }
 
@@ -756,6 +859,22 @@ test "the largest miss that a capture can hold is printed in full" with scenario
     write_capture("most", [(Step { ..scan_orders, estimate: most }, [(0, most, 0)])])
     expect run_command(command).stdout
       .contains(" 85,070,591,730,234,615,847,396,907,784,232,501,249x too high")
+  })
+}
+
+test "compare names an estimate that went bad above one that was bad already" with scenarios {
+  join = Step { operator: :hash_join, estimate: 100, inputs: [0] }
+  with_tool(() => {
+    write_capture("good", [(scan_orders, [(100, 1, 1000)]), (join, [(100, 1, 1000)])])
+    write_capture("bad", [(scan_orders, [(100, 1, 1000)]), (join, [(1_000_000, 1, 900_000)])])
+    expect run_command("compare good bad").stdout.ends_with("""
+      After: Earliest estimates that are off by 10x or more:
+        #0 Scan [orders]: 10x too high; before: 10x too high
+
+      After: Later ones, which may have inherited the mistake:
+        #1 Hash join: 10,000x too low, after #0; before: not flagged
+
+      """)
   })
 }
 
