@@ -142,6 +142,18 @@ test "whatever the missing workers did, what's left out is truly small and has t
   }
 }
 
+test "compare names just the bad estimates that estimates finds in AFTER, whatever --min-ms is" {
+  min_ms = each(0, Int.max_value())
+  for seed in 0..300 {
+    (before, after) = queries.mixed(seed)
+    found = Report(after.capture(), 10).bad_estimates()
+    printed = compared(before.capture(), after.capture(), min_ms: min_ms)
+    named = printed.lines().filter(line => line.contains("; before: "))
+    expect named.map(line => "{line.cut(';').0}")
+      == found.lines().filter(line => line.starts_with("  #")).map(line => "{line}")
+  }
+}
+
 // The drawn names have no brackets of their own.
 fn without_names(printed: Str) -> Text {
   printed.split('[').map(piece => "{piece.cut(']').1 else piece}").join("[]")
@@ -183,6 +195,7 @@ test "the drawn pairs reach every kind of line" {
     "before: not flagged\n",
     "before: not flagged (unconfirmed)",
     "before: ~",
+    "After: Later ones",
   ] {
     expect reports.any(printed => printed.contains(sign))
   }

@@ -138,19 +138,32 @@ fn spelled(name: Name) -> Text {
 }
 
 fn bad_estimates(before: Query, after: Query, factor: Int) -> Text {
-  (earlier, later) = (Model { world: before.world, factor }, Model { world: after.world, factor })
-  var printed = later.bad_estimates().trim_prefix(later.warning()).lines()[0] + "\n"
-  for id in after.world.ids().filter(id => later.is_earliest(id)) {
-    partner = queries.pairs(before, after).first_where(pair => pair.1 == id)?.0
-    verdict: Text = match partner {
-      none => "no such step"
-      some(was) if earlier.is_bad(was) => earlier.miss(was)
-      some(was) if earlier.is_unsure(was) => "not flagged (unconfirmed)"
-      some(_) => "not flagged"
-    }
+  shown = Model { world: after.world, factor }
+  var printed = shown.bad_estimates().trim_prefix(shown.warning()).lines()[0] + "\n"
+  for id in after.world.ids().filter(id => shown.is_earliest(id)) {
+    printed += "  #{id} {description(after, id)}: {shown.miss(id)}"
+    printed += "; before: {partner_verdict(before, after, id, factor)}\n"
+  }
 
-    printed += "  #{id} {description(after, id)}: {later.miss(id)}; before: {verdict}\n"
+  later = after.world.ids().filter(id => shown.is_bad(id) and not shown.is_earliest(id))
+  if not later.is_empty() {
+    printed += "\nAfter: Later ones, which may have inherited the mistake:\n"
+  }
+
+  for id in later {
+    printed += "  #{id} {description(after, id)}: {shown.miss(id)}, after #{shown.source(id)}"
+    printed += "; before: {partner_verdict(before, after, id, factor)}\n"
   }
 
   printed
+}
+
+fn partner_verdict(before: Query, after: Query, id: StepId, factor: Int) -> Text {
+  earlier = Model { world: before.world, factor }
+  match queries.pairs(before, after).first_where(pair => pair.1 == id)?.0 {
+    none => "no such step"
+    some(was) if earlier.is_bad(was) => earlier.miss(was)
+    some(was) if earlier.is_unsure(was) => "not flagged (unconfirmed)"
+    some(_) => "not flagged"
+  }
 }

@@ -165,7 +165,7 @@ pub fn Model.is_earliest(self, id: StepId) -> Bool { @is_bad(id) and not @has_ba
 
 // Goes down through the first input that has a bad estimate at it or beneath it, while there is
 // one.
-fn Model.source(self, id: StepId) -> StepId {
+pub fn Model.source(self, id: StepId) -> StepId {
   for input in @world.inputs(id) {
     if @is_bad(input) or @has_bad_beneath(input) { return @source(input) }
   }
