@@ -33,6 +33,7 @@
 15. Every report says that a capture was stopped early exactly when it has an interrupted step.
 16. A lookup that's estimated at two rows or more, and seldom matches, is found unless it was
     interrupted.
+17. `compare` names every bad estimate that `estimates` finds in AFTER.
 
 ## Other rules
 - A damaged worker's section refuses the whole file, even if it has only lost its last byte.

@@ -119,14 +119,7 @@ fn cells(side: Report, step: StepId?) -> Cells {
 }
 
 fn Comparison.bad_estimates(self) -> Text {
-  var text = "After: {@after.estimates_heading()}"
-  for id, finding in @after.findings {
-    if finding.is_earliest() and @after.miss(id) is some(miss) {
-      text += "  {@after.label(id)}: {miss}; before: {@earlier_verdict(id)}\n"
-    }
-  }
-
-  text
+  @after.verdicts("After: ", id => "; before: {@earlier_verdict(id)}")
 }
 
 fn Comparison.earlier_verdict(self, id: StepId) -> Text {

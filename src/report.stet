@@ -43,26 +43,34 @@ pub fn Report.new(take capture: Capture, factor: Factor) -> Report {
 pub fn Report.annotated_plan(self) -> Text { "{@summary()}{@warning()}\n{@tree()}\n{@slowest()}" }
 
 pub fn Report.bad_estimates(self) -> Text {
+  @warning() + @verdicts("", id => {
+    if @findings[id].is_earliest() { "\n    {@evidence(id)}" } else { "" }
+  })
+}
+
+// Lists every bad estimate, with the earliest first. Each heading begins with `prefix`, and each
+// step's verdict is followed by its `remark`.
+pub fn Report.verdicts(self, prefix: Str, remark: fn(StepId) -> Text) -> Text {
   var earliest = "", later = ""
   for id, finding in @findings {
     miss = @miss(id) else continue
     if finding.follows is some(first) {
-      later += "  {@label(id)}: {miss}, after #{first}\n"
+      later += "  {@label(id)}: {miss}, after #{first}{remark(id)}\n"
     } else {
-      earliest += "  {@label(id)}: {miss}\n    {@evidence(id)}\n"
+      earliest += "  {@label(id)}: {miss}{remark(id)}\n"
     }
   }
 
-  var text = "{@warning()}{@estimates_heading()}{earliest}"
+  var text = "{prefix}{@estimates_heading()}{earliest}"
   if not later.is_empty() {
-    text += "\nLater ones, which may have inherited the mistake:\n{later}"
+    text += "\n{prefix}Later ones, which may have inherited the mistake:\n{later}"
   }
 
   text
 }
 
 // The line above the earliest bad estimates, or the one that says that there are none.
-pub fn Report.estimates_heading(self) -> Text {
+fn Report.estimates_heading(self) -> Text {
   if @findings.any(finding => finding.is_earliest()) {
     return "Earliest estimates that are off by {@factor}x or more:\n"
   }
@@ -191,7 +199,7 @@ fn Report.slowest(self) -> Text {
   heading + unicode.format_table(rows, [:right, :right])
 }
 
-pub fn Report.label(self, id: StepId) -> Text {
+fn Report.label(self, id: StepId) -> Text {
   require id < @capture.plan.steps.size
 
   "#{id} {@description(id)}"
