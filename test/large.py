@@ -71,14 +71,21 @@ for name, (revision, steps) in shapes.items():
     shown = run("show", name)
     assert f"Time over all workers: {SIZE + 1:,}.000 ms\n".encode() in shown, name
     leaves = sum(1 for inputs, _ in steps if not inputs)
-    assert run("estimates", name).count(b"1 estimated, 20.0 actual") == leaves, name
+    found = run("estimates", name)
+    assert found.count(b"1 estimated, 20.0 actual") == leaves, name
     run("redact", name, "-o", name + ".safe")
     assert run("show", name + ".safe") == shown.replace(b"secret", b"table_0"), name
-    assert b"change 0.000 ms\nNo step changed.\n" in run("compare", name, name), name
+    compared = run("compare", name, name)
+    assert b"change 0.000 ms\nNo step changed.\n" in compared, name
+    assert compared.count(b"; before: 20x too low\n") == len(steps), name
+    for report in [shown, found, compared]:
+        assert (b"Stopped early" in report) == ("stopped" in name), name
 
 # All the steps are alike, but only the first ones are alike all the way down.
 compared = run("compare", "self-joins", "wide")
-assert b"No step changed." in compared and compared.count(b"; before: 20x too low\n") == SIZE
+assert b"No step changed." in compared and compared.count(b"low; before: 20x too low\n") == SIZE
+assert compared.count(b"; before: 20x too low\n") == SIZE + 1
+assert compared.endswith(b": 20x too low, after #0; before: 20x too low\n")
 
 # No two steps are alike, so each has a line of its own.
 compared = run("compare", "wide", "wide.safe")
