@@ -1,11 +1,7 @@
 # Notes
 
 ## Open questions
-- **Should `--min-ms` leave out a change that a missing worker could alter?** The ticket only
-  exempts `(values differ)`. But `>=+0.400` may really be the largest change of all, so calling it
-  "under 20 ms" and adding it to an unmarked sum would break rules 3 and 12. For now a line marked
-  `>=`, `<=` or `~` stays, whatever N is, so a table stays long if the missing worker had many
-  steps. The other way is to leave it out, and mark both the sum and the "under" as unsure.
+None.
 
 ## Rules that must always hold
 1. A shared step's work is counted exactly once in the totals.
@@ -41,6 +37,8 @@
   one whose other workers never reported, so it's read with lower bounds.
 - A number that's padded to more than ten bytes is refused as too large.
 - A worker with no rows and no executions adds no execution, even if it took time.
+- Only the workers that reported can show that a query was stopped, so `Stopped early` may be
+  absent if one is missing.
 - A step with no executions, finished or not, isn't judged. Its rows per execution are shown as `-`,
   or as `?` if a missing worker may have run it.
 - FORMAT.md's limit of 2^63 is on the stored counters. Unfinished executions may take a step's
