@@ -35,7 +35,7 @@ pub fn judge(estimate: Count, actual: Work, factor: Factor) -> Miss? {
     result?.direction == :high
   }
 
-  // An estimate is at least as far too high as it's said to be, and could have been lower.
+  // An estimate is only too high if the planner could have gone lower, and that's never overstated.
   claim if result is some(miss) and miss.direction is :high {
     estimate >= 2 and miss.times * actual.counters.rows <= estimate * actual.executions()
   }

@@ -118,7 +118,7 @@ pub fn World.stopping(take self, workers: [Worker]) -> World {
   self
 }
 
-// The same world, but the same rows took 85 times as many executions. A mixed world's still fit.
+// The same rows, from 85 times as many executions. That takes a mixed world's largest, 3, to 255.
 pub fn World.seldom_matching(take self) -> World {
   for edit draft in @drafts {
     for edit burst in draft.bursts { burst.executions *= 85 }
