@@ -8,11 +8,25 @@ import ./counters { Counters }
 import ./names { Name }
 import ./plan { Plan, Step }
 
-// The machine starts with the sample in `whole`, and with worker 2's section lost in `partial`.
-fn with_tool(scene: fn()) {
+// The files that tests start from, each with the options that `sample` makes it with.
+table Sample           | options: Str {
+  slow                 | ""
+  slow_partial         | "--without-worker 2"
+  fast                 | "--fast"
+  fast_rev1            | "--fast --revision 1"
+  stopped              | "--stopped"
+  stopped_partial      | "--stopped --without-worker 1"
+  stopped_partial_rev1 | "--stopped --without-worker 1 --revision 1"
+  leader_only          | "--stopped --without-worker 1 --without-worker 2 --revision 1"
+}
+
+// Runs `scene` on a machine that has each of these samples, in a file of its name.
+fn with_samples(files: [Sample], scene: fn()) {
   scenarios.run(main, autostart: false, () => {
-    expect run_command("sample -o whole") == CommandResult {}
-    expect run_command("sample -o partial --without-worker 2") == CommandResult {}
+    for file in files {
+      expect run_command("sample -o {file.name} {file.options}") == CommandResult {}
+    }
+
     scene()
   })
 }
@@ -24,13 +38,13 @@ fn refusal(exit_code: u8, message: Str) -> CommandResult {
 fn contents(name: Str) -> List<u8> { read_file_bytes(name) else panic("the file should exist") }
 
 test "sample writes the revision and the workers that were asked for" with scenarios {
-  with_tool(() => {
-    expect run_command("sample -o old --revision 1 --without-worker 3 --without-worker 0")
+  with_samples([:slow], () => {
+    expect run_command("sample -o new --revision 1 --without-worker 3 --without-worker 0")
       == CommandResult {}
-    expect wire.decode(contents("old")).revision == :running_totals
-    expect wire.decode(contents("old")).missing_workers() == [0, 3]
-    expect wire.decode(contents("whole")).revision == :increments
-    expect wire.decode(contents("whole")).missing_workers().is_empty()
+    expect wire.decode(contents("new")).revision == :running_totals
+    expect wire.decode(contents("new")).missing_workers() == [0, 3]
+    expect wire.decode(contents("slow")).revision == :increments
+    expect wire.decode(contents("slow")).missing_workers().is_empty()
   })
 }
 
@@ -44,10 +58,10 @@ fn stored_work(saved: Capture, id: Size) -> List<(Int, Int, Int, Int)> {
 
 test "sample --stopped writes a stopped query, in either revision" with scenarios {
   revision = each(Revision.all)
-  with_tool(() => {
+  with_samples([], () => {
     command = "sample --stopped --revision {revision.number}"
-    expect run_command("{command} -o stopped") == CommandResult {}
-    saved = wire.decode(contents("stopped"))
+    expect run_command("{command} -o new") == CommandResult {}
+    saved = wire.decode(contents("new"))
     expect saved.revision == revision
     expect saved.names.map(name => "{name.kind.name} {name.text}")
       == ["table orders, old", "column name", "value O'Brien", "table refunds"]
@@ -69,10 +83,10 @@ test "sample --stopped writes a stopped query, in either revision" with scenario
 
 test "sample --fast writes the usual query with less work, in either revision" with scenarios {
   revision = each(Revision.all)
-  with_tool(() => {
+  with_samples([:slow], () => {
     command = "sample --fast --revision {revision.number}"
-    expect run_command("{command} -o fast") == CommandResult {}
-    (saved, usual) = (wire.decode(contents("fast")), wire.decode(contents("whole")))
+    expect run_command("{command} -o new") == CommandResult {}
+    (saved, usual) = (wire.decode(contents("new")), wire.decode(contents("slow")))
     expect saved.revision == revision and saved.plan.steps == usual.plan.steps
     expect saved.names.map(name => (name.kind, name.text))
       == usual.names.map(name => (name.kind, name.text.replace("Wellington", "Napier")))
@@ -89,7 +103,7 @@ test "sample --fast writes the usual query with less work, in either revision" w
 }
 
 test "a seed chooses a random sample" with scenarios {
-  with_tool(() => {
+  with_samples([], () => {
     for (name, seed) in [("a", 1), ("b", 1), ("c", 2)] {
       expect run_command("sample -o {name} --joins 5 --seed {seed}") == CommandResult {}
     }
@@ -101,11 +115,11 @@ test "a seed chooses a random sample" with scenarios {
 
 test "a random sample has the revision that was asked for, and the same figures in both"
     with scenarios {
-  with_tool(() => {
-    expect run_command("sample -o old --joins 9 --revision 1 --without-worker 1")
+  with_samples([], () => {
+    expect run_command("sample -o random_rev1 --joins 9 --revision 1 --without-worker 1")
       == CommandResult {}
-    expect run_command("sample -o new --joins 9 --seed 0 --without-worker 1") == CommandResult {}
-    (older, newer) = (run_command("show old").stdout, run_command("show new").stdout)
+    expect run_command("sample -o random --joins 9 --seed 0 --without-worker 1") == CommandResult {}
+    (older, newer) = (run_command("show random_rev1").stdout, run_command("show random").stdout)
     expect older.lines()[0].ends_with("revision 1 (running totals)")
     expect newer.lines()[0].ends_with("revision 2 (increments)")
     expect older.lines()[1..] == newer.lines()[1..]
@@ -113,7 +127,7 @@ test "a random sample has the revision that was asked for, and the same figures 
 }
 
 test "a wrong option is refused, and nothing is written" with scenarios {
-  with_tool(() => {
+  with_samples([], () => {
     expect run_command("sample -o new --revision 3") == refusal(2, "--revision must be 1 or 2")
     expect run_command("sample -o new --seed 3") == refusal(2, "--seed needs --joins (see --help)")
     expect run_command("sample -o new --stopped --joins 2")
@@ -133,18 +147,19 @@ test "a wrong option is refused, and nothing is written" with scenarios {
 }
 
 test "no command overwrites a file" with scenarios {
-  command = each("sample", "redact whole", "redact partial", "redact whole --like partial")
-  with_tool(() => {
-    before = contents("partial")
-    expect run_command("{command} -o partial") == refusal(3, "\"partial\": it already exists")
-    expect contents("partial") == before
+  command = each("sample", "redact slow", "redact slow_partial", "redact slow --like slow_partial")
+  with_samples([:slow, :slow_partial], () => {
+    before = contents("slow_partial")
+    expect run_command("{command} -o slow_partial")
+      == refusal(3, "\"slow_partial\": it already exists")
+    expect contents("slow_partial") == before
   })
 }
 
 table Concurrent | arguments: Str {
   sample_new     | "sample -o new"
   sample_old     | "sample -o new --revision 1"
-  redact         | "redact whole -o new"
+  redact         | "redact slow -o new"
   show           | "show new"
 }
 
@@ -152,10 +167,10 @@ test "two commands at once act as if one ran after the other" (
   first: Concurrent,
   second: Concurrent,
 ) with scenarios {
-  with_tool(() => check_concurrent(first.arguments, second.arguments))
+  with_samples([:slow], () => check_concurrent(first.arguments, second.arguments))
 }
 
-const whole_plan = """
+const slow_plan = """
   11 steps, 4 workers, revision 2 (increments)
 
    Total ms     Own ms     Rows  Execs  Rows/exec  Estimate  Step
@@ -184,7 +199,7 @@ const whole_plan = """
 
   """
 
-const partial_plan = """
+const slow_partial_plan = """
   11 steps, 4 workers, revision 2 (increments)
   No section from worker 2: >= marks a lower bound, and ~ could go either way.
 
@@ -215,20 +230,20 @@ const partial_plan = """
   """
 
 test "show prints the plan, with lower bounds where a worker is missing" with scenarios {
-  with_tool(() => {
-    expect run_command("show whole") == CommandResult { stdout: whole_plan }
-    expect run_command("show partial") == CommandResult { stdout: partial_plan }
+  with_samples([:slow, :slow_partial], () => {
+    expect run_command("show slow") == CommandResult { stdout: slow_plan }
+    expect run_command("show slow_partial") == CommandResult { stdout: slow_partial_plan }
   })
 }
 
 test "show judges estimates by the factor that's given" with scenarios {
-  with_tool(() => {
-    shown = run_command("show whole --factor 41").stdout
+  with_samples([:slow], () => {
+    shown = run_command("show slow --factor 41").stdout
     expect shown.contains("#7 Scan [refunds]  !! 41x too high\n") and not shown.contains("too low")
   })
 }
 
-const whole_estimates = """
+const slow_estimates = """
   Earliest estimates that are off by 10x or more:
     #1 Filter [country, 'NZ', city, 'Wellington']: 40x too low
       rows per execution: 20 estimated, 800.0 actual; executions: 3
@@ -243,21 +258,21 @@ const whole_estimates = """
   """
 
 test "estimates blames the two planted mistakes, and not the repeated lookup" with scenarios {
-  with_tool(() => {
-    expect run_command("estimates whole") == CommandResult { stdout: whole_estimates }
-    expect run_command("estimates whole --factor 42").stdout
+  with_samples([:slow], () => {
+    expect run_command("estimates slow") == CommandResult { stdout: slow_estimates }
+    expect run_command("estimates slow --factor 42").stdout
       == "No estimate is off by 42x or more.\n"
   })
 }
 
 test "estimates says which findings a missing worker could change" with scenarios {
-  with_tool(() => {
-    found = run_command("estimates partial").stdout
+  with_samples([:slow_partial], () => {
+    found = run_command("estimates slow_partial").stdout
     expect found.starts_with("No section from worker 2:")
     expect found.contains("'Wellington']: ~40x too low (unconfirmed)\n")
     expect found.contains("20 estimated, ~815.0 actual; executions: >=2\n")
     expect found.contains("#7 Scan [refunds]: 41x too high\n")
-    expect run_command("estimates partial --factor 42").stdout
+    expect run_command("estimates slow_partial --factor 42").stdout
       .ends_with("more for the workers that reported.\n")
   })
 }
@@ -278,11 +293,11 @@ const stand_ins: List<(Text, Text)> = [
 ]
 
 test "a redacted copy has no private name, and shows the same plan and figures" with scenarios {
-  with_tool(() => {
-    expect run_command("redact partial -o safe") == CommandResult {}
-    var expected: Text = partial_plan
+  with_samples([:slow_partial], () => {
+    expect run_command("redact slow_partial -o safe") == CommandResult {}
+    var expected: Text = slow_partial_plan
     for (private, stand_in) in stand_ins {
-      expect contents("partial").contains(private) and not contents("safe").contains(private)
+      expect contents("slow_partial").contains(private) and not contents("safe").contains(private)
       expected = expected.replace(private, stand_in)
     }
 
@@ -324,8 +339,7 @@ const stopped_estimates = """
 
 test "both reports count a stopped query's unfinished executions, and quote its names"
     with scenarios {
-  with_tool(() => {
-    expect run_command("sample --stopped -o stopped") == CommandResult {}
+  with_samples([:stopped], () => {
     expect run_command("show stopped") == CommandResult { stdout: stopped_plan }
     expect run_command("estimates stopped") == CommandResult { stdout: stopped_estimates }
   })
@@ -367,11 +381,10 @@ const stopped_redacted_plan = """
 
 test "a stopped query is judged in revision 1, without a worker, and once it's redacted"
     with scenarios {
-  with_tool(() => {
-    expect run_command("sample --stopped --revision 1 --without-worker 1 -o old")
-      == CommandResult {}
-    expect run_command("estimates old") == CommandResult { stdout: stopped_partial_estimates }
-    expect run_command("redact old -o safe") == CommandResult {}
+  with_samples([:stopped_partial_rev1], () => {
+    expect run_command("estimates stopped_partial_rev1")
+      == CommandResult { stdout: stopped_partial_estimates }
+    expect run_command("redact stopped_partial_rev1 -o safe") == CommandResult {}
     expect run_command("show safe") == CommandResult { stdout: stopped_redacted_plan }
   })
 }
@@ -401,43 +414,39 @@ const leader_only_plan = """
 
   """
 
-const sample_leader_only = "sample --stopped --revision 1 --without-worker 1 --without-worker 2"
-
 test "both reports say that a query was stopped, after they warn of missing workers"
     with scenarios {
-  with_tool(() => {
-    expect run_command("{sample_leader_only} -o cut") == CommandResult {}
-    expect run_command("estimates cut") == CommandResult { stdout: leader_only_estimates }
-    expect run_command("show cut --factor 2") == CommandResult { stdout: leader_only_plan }
+  with_samples([:leader_only], () => {
+    expect run_command("estimates leader_only") == CommandResult { stdout: leader_only_estimates }
+    expect run_command("show leader_only --factor 2") == CommandResult { stdout: leader_only_plan }
   })
 }
 
 test "a redacted copy of a stopped query keeps the readings as they were stored" with scenarios {
   revision = each(Revision.all)
-  with_tool(() => {
-    write_file("stopped", wire.encode(samples.stopped(revision)))
-    expect run_command("redact stopped -o safe") == CommandResult {}
+  with_samples([], () => {
+    write_file("original", wire.encode(samples.stopped(revision)))
+    expect run_command("redact original -o safe") == CommandResult {}
     expect wire.decode(contents("safe")).sections == samples.stopped(revision).sections
   })
 }
 
 test "redact --like gives shared names BEFORE's replacements, and the others new ones"
     with scenarios {
-  with_tool(() => {
-    expect run_command("sample --stopped -o stopped") == CommandResult {}
-    expect run_command("redact stopped --like whole -o safe") == CommandResult {}
+  with_samples([:slow, :stopped], () => {
+    expect run_command("redact stopped --like slow -o safe") == CommandResult {}
     saved = wire.decode(contents("safe"))
     expect saved.names.map(name => name.text) == ["table_13", "column_14", "value_15", "table_10"]
     expect wire.encode(Capture { ..saved, names: samples.stopped(:increments).names })
       == contents("stopped")
 
-    expect run_command("redact whole -o plain") == CommandResult {}
-    expect run_command("redact whole --like whole -o same") == CommandResult {}
+    expect run_command("redact slow -o plain") == CommandResult {}
+    expect run_command("redact slow --like slow -o same") == CommandResult {}
     expect contents("same") == contents("plain")
   })
 }
 
-const fast_to_slow = """
+const fast_rev1_to_slow = """
   Before: 11 steps, 4 workers, revision 1 (running totals)
   After: 11 steps, 4 workers, revision 2 (increments)
 
@@ -461,13 +470,12 @@ const fast_to_slow = """
   """
 
 test "compare shows where the time went, and which bad estimate is new" with scenarios {
-  with_tool(() => {
-    expect run_command("sample --fast --revision 1 -o fast") == CommandResult {}
-    expect run_command("compare fast whole") == CommandResult { stdout: fast_to_slow }
+  with_samples([:slow, :fast_rev1], () => {
+    expect run_command("compare fast_rev1 slow") == CommandResult { stdout: fast_rev1_to_slow }
   })
 }
 
-const stopped_to_slow = """
+const stopped_partial_to_slow = """
   Before: 4 steps, 3 workers, revision 2 (increments)
   Before: No section from worker 1: >= marks a lower bound, and ~ could go either way.
   Before: Stopped early, so its times are those so far.
@@ -495,7 +503,7 @@ const stopped_to_slow = """
 
   """
 
-const stopped_to_redacted = """
+const stopped_partial_to_redacted = """
   Before: 4 steps, 3 workers, revision 2 (increments)
   Before: No section from worker 1: >= marks a lower bound, and ~ could go either way.
   Before: Stopped early, so its times are those so far.
@@ -521,17 +529,18 @@ const stopped_to_redacted = """
   """
 
 test "compare lists unpaired steps, and marks what a missing worker could change" with scenarios {
-  with_tool(() => {
-    expect run_command("sample --stopped --without-worker 1 -o cut") == CommandResult {}
-    expect run_command("compare cut whole --factor 41") == CommandResult { stdout: stopped_to_slow }
-    expect run_command("redact cut --like whole -o safe") == CommandResult {}
-    expect run_command("compare cut safe") == CommandResult { stdout: stopped_to_redacted }
+  with_samples([:slow, :stopped_partial], () => {
+    expect run_command("compare stopped_partial slow --factor 41")
+      == CommandResult { stdout: stopped_partial_to_slow }
+    expect run_command("redact stopped_partial --like slow -o safe") == CommandResult {}
+    expect run_command("compare stopped_partial safe")
+      == CommandResult { stdout: stopped_partial_to_redacted }
   })
 }
 
 test "compare says so when no step changed and no estimate is bad" with scenarios {
-  with_tool(() => {
-    expect run_command("compare whole whole --factor 42").stdout == """
+  with_samples([:slow], () => {
+    expect run_command("compare slow slow --factor 42").stdout == """
       Before: 11 steps, 4 workers, revision 2 (increments)
       After: 11 steps, 4 workers, revision 2 (increments)
 
@@ -590,10 +599,8 @@ const stopped_to_fast_from_1_ms = """
   """
 
 test "compare --min-ms leaves small changes out, and says what they come to" with scenarios {
-  with_tool(() => {
-    expect run_command("sample --fast -o fast") == CommandResult {}
-    expect run_command("sample --stopped -o stopped") == CommandResult {}
-    expect run_command("compare fast whole --min-ms 20")
+  with_samples([:slow, :stopped, :fast], () => {
+    expect run_command("compare fast slow --min-ms 20")
       == CommandResult { stdout: fast_to_slow_from_20_ms }
     expect run_command("compare stopped fast --min-ms 1")
       == CommandResult { stdout: stopped_to_fast_from_1_ms }
@@ -629,11 +636,10 @@ const slow_to_slow = """
   """
 
 test "compare tells leaving every line out from having none" with scenarios {
-  with_tool(() => {
-    expect run_command("sample --stopped -o stopped") == CommandResult {}
-    expect run_command("compare whole stopped --min-ms 2000")
+  with_samples([:slow, :stopped], () => {
+    expect run_command("compare slow stopped --min-ms 2000")
       == CommandResult { stdout: slow_to_stopped_from_2000_ms }
-    expect run_command("compare whole whole --min-ms 5 --factor 100")
+    expect run_command("compare slow slow --min-ms 5 --factor 100")
       == CommandResult { stdout: slow_to_slow }
   })
 }
@@ -675,11 +681,10 @@ const stopped_to_leader_only = """
   """
 
 test "compare lists AFTER's later bad estimates, and not BEFORE's" with scenarios {
-  with_tool(() => {
-    expect run_command("{sample_leader_only} -o cut") == CommandResult {}
-    expect run_command("sample --stopped -o stopped") == CommandResult {}
-    expect run_command("compare cut stopped") == CommandResult { stdout: leader_only_to_stopped }
-    expect run_command("compare stopped cut --min-ms 2000")
+  with_samples([:stopped, :leader_only], () => {
+    expect run_command("compare leader_only stopped")
+      == CommandResult { stdout: leader_only_to_stopped }
+    expect run_command("compare stopped leader_only --min-ms 2000")
       == CommandResult { stdout: stopped_to_leader_only }
   })
 }
@@ -717,8 +722,7 @@ const stopped_to_stopped_by_401 = """
 
 test "compare gives a later estimate's old verdict, and no heading if there are none"
     with scenarios {
-  with_tool(() => {
-    expect run_command("sample --stopped -o stopped") == CommandResult {}
+  with_samples([:stopped], () => {
     expect run_command("compare stopped stopped") == CommandResult { stdout: stopped_to_stopped }
     expect run_command("compare stopped stopped --factor 401")
       == CommandResult { stdout: stopped_to_stopped_by_401 }
@@ -727,33 +731,33 @@ test "compare gives a later estimate's old verdict, and no heading if there are 
 
 test "even the largest --min-ms keeps the changes that a missing worker could alter"
     with scenarios {
-  with_tool(() => {
-    expect run_command("sample --stopped --without-worker 1 -o cut") == CommandResult {}
-    expect run_command("compare cut whole --min-ms 9223372036854775807").stdout.contains("""
-      Time over all workers: >=600.800 ms before, 1,654.300 ms after, change <=+1,053.500 ms
-       Change ms  Before ms  After ms  Execs before  Execs after  Was  Now  Step (unconfirmed)
-        <=-0.400    >=0.400         -           >=1            -   #1    -  Filter [name, 'O''Brien']
-      <=-600.000  >=600.000         -           >=1            -   #0    -  Scan ["orders, old"]
-      Left out: 12 changes under 9,223,372,036,854,775,807 ms, +1,653.900 ms in all.
+  with_samples([:slow, :stopped_partial], () => {
+    expect run_command("compare stopped_partial slow --min-ms 9223372036854775807").stdout
+      .contains("""
+        Time over all workers: >=600.800 ms before, 1,654.300 ms after, change <=+1,053.500 ms
+         Change ms  Before ms  After ms  Execs before  Execs after  Was  Now  Step (unconfirmed)
+          <=-0.400    >=0.400         -           >=1            -   #1    -  Filter [name, 'O''Brien']
+        <=-600.000  >=600.000         -           >=1            -   #0    -  Scan ["orders, old"]
+        Left out: 12 changes under 9,223,372,036,854,775,807 ms, +1,653.900 ms in all.
 
-      """)
+        """)
   })
 }
 
 test "--min-ms takes a whole number from 0 to 2^63 - 1, and only for compare" with scenarios {
   command = each(
-    "compare whole whole --min-ms -1",
-    "compare whole whole --min-ms 9223372036854775808",
-    "compare whole whole --min-ms 1.5",
-    "compare whole whole --min-ms 20ms",
-    "compare whole whole --min-ms=",
-    "compare whole whole --min-ms",
-    "show whole --min-ms 1",
-    "estimates whole --min-ms 1",
-    "redact whole -o new --min-ms 1",
+    "compare slow slow --min-ms -1",
+    "compare slow slow --min-ms 9223372036854775808",
+    "compare slow slow --min-ms 1.5",
+    "compare slow slow --min-ms 20ms",
+    "compare slow slow --min-ms=",
+    "compare slow slow --min-ms",
+    "show slow --min-ms 1",
+    "estimates slow --min-ms 1",
+    "redact slow -o new --min-ms 1",
     "sample -o new --min-ms 1",
   )
-  with_tool(() => {
+  with_samples([:slow], () => {
     refused = run_command(command)
     expect refused.exit_code == 2 and refused.stdout == "" and refused.stderr.contains("--min-ms")
   })
@@ -782,10 +786,10 @@ const scan_orders = Step { operator: :scan, estimate: 1000, names: [0] }
 
 test "compare says that a query was stopped in a sort that had given no rows" with scenarios {
   sort = Step { operator: :sort, estimate: 1000, inputs: [0] }
-  with_tool(() => {
-    write_capture("done", [(scan_orders, [(1000, 1, 1000)]), (sort, [(1000, 1, 9_000_000)])])
-    write_capture("cut", [(scan_orders, [(1000, 1, 1000)]), (sort, [(0, 0, 5_000_000)])])
-    expect run_command("compare done cut").stdout == """
+  with_samples([], () => {
+    write_capture("sorted", [(scan_orders, [(1000, 1, 1000)]), (sort, [(1000, 1, 9_000_000)])])
+    write_capture("still_sorting", [(scan_orders, [(1000, 1, 1000)]), (sort, [(0, 0, 5_000_000)])])
+    expect run_command("compare sorted still_sorting").stdout == """
       Before: 2 steps, 1 worker, revision 2 (increments)
       After: 2 steps, 1 worker, revision 2 (increments)
       After: Stopped early, so its times are those so far.
@@ -803,7 +807,7 @@ test "compare says that a query was stopped in a sort that had given no rows" wi
 test "a step isn't called too high while a worker is stuck in it with no rows yet" with scenarios {
   command = each("show FILE", "estimates FILE", "compare FILE FILE")
   scan = Step { ..scan_orders, workers: [0, 1] }
-  with_tool(() => {
+  with_samples([], () => {
     write_capture("done", [(scan, [(5, 1, 1000), (0, 1, 9_000_000)])])
     expect run_command(command.replace("FILE", "done")).stdout.contains("400x too high")
 
@@ -814,9 +818,9 @@ test "a step isn't called too high while a worker is stuck in it with no rows ye
 }
 
 test "estimates doesn't pass a stopped query as if all were well" with scenarios {
-  with_tool(() => {
-    write_capture("cut", [(Step { ..scan_orders, estimate: 50_000 }, [(40, 0, 300)])])
-    expect run_command("estimates cut").stdout == """
+  with_samples([], () => {
+    write_capture("barely_begun", [(Step { ..scan_orders, estimate: 50_000 }, [(40, 0, 300)])])
+    expect run_command("estimates barely_begun").stdout == """
       Stopped early, so its times are those so far.
       No estimate is off by 10x or more.
 
@@ -836,7 +840,7 @@ fn lookup_estimates(lookup: (Count, Count, Count)) -> Text {
 }
 
 test "a lookup that seldom matches is blamed, and not the loop above it" with scenarios {
-  with_tool(() => {
+  with_samples([], () => {
     expect lookup_estimates((100, 100_000, 900_000)) == """
       Earliest estimates that are off by 10x or more:
         #1 Index scan: 9,000x too high
@@ -855,7 +859,7 @@ test "a lookup that seldom matches is blamed, and not the loop above it" with sc
 test "the largest miss that a capture can hold is printed in full" with scenarios {
   command = each("show most", "estimates most", "compare most most")
   most = Int.max_value()
-  with_tool(() => {
+  with_samples([], () => {
     write_capture("most", [(Step { ..scan_orders, estimate: most }, [(0, most, 0)])])
     expect run_command(command).stdout
       .contains(" 85,070,591,730,234,615,847,396,907,784,232,501,249x too high")
@@ -864,7 +868,7 @@ test "the largest miss that a capture can hold is printed in full" with scenario
 
 test "compare names an estimate that went bad above one that was bad already" with scenarios {
   join = Step { operator: :hash_join, estimate: 100, inputs: [0] }
-  with_tool(() => {
+  with_samples([], () => {
     write_capture("good", [(scan_orders, [(100, 1, 1000)]), (join, [(100, 1, 1000)])])
     write_capture("bad", [(scan_orders, [(100, 1, 1000)]), (join, [(1_000_000, 1, 900_000)])])
     expect run_command("compare good bad").stdout.ends_with("""
@@ -881,7 +885,7 @@ test "compare names an estimate that went bad above one that was bad already" wi
 fn write_damaged_files() {
   write_file("text", "hello")
   write_file("broken.qpln", "QPLNH")
-  write_file("cut", contents("whole")[..20])
+  write_file("truncated", contents("slow")[..20])
 
   // The sample's increments shrink, so they can't be running totals.
   write_file("mislabeled", wire.encode(Capture {
@@ -892,10 +896,10 @@ fn write_damaged_files() {
 
 test "a file that can't be read or understood is refused" with scenarios {
   command = each("show", "estimates", "redact -o new")
-  with_tool(() => {
+  with_samples([:slow], () => {
     write_damaged_files()
     expect run_command("{command} text") == refusal(1, "this isn't a plan capture")
-    expect run_command("{command} cut") == refusal(1, "section at byte 11: it's cut short")
+    expect run_command("{command} truncated") == refusal(1, "section at byte 11: it's cut short")
     expect run_command("{command} mislabeled") == refusal(1, "a running total goes down")
     expect run_command("{command} absent") == refusal(3, "\"absent\": no such file or folder")
     expect read_file_bytes("new") is none
@@ -905,19 +909,19 @@ test "a file that can't be read or understood is refused" with scenarios {
 const refusals: List<(Text, u8, Text)> = [
   ("text", 1, "text: this isn't a plan capture"),
   ("broken.qpln", 1, "broken.qpln: section at byte 4: it's cut short"),
-  ("cut", 1, "cut: section at byte 11: it's cut short"),
+  ("truncated", 1, "truncated: section at byte 11: it's cut short"),
   ("mislabeled", 1, "mislabeled: a running total goes down"),
   ("absent", 3, "\"absent\": no such file or folder"),
 ]
 
 test "of two files, the one that's refused is named, and BEFORE is checked first" with scenarios {
   command = each("compare BEFORE AFTER", "redact AFTER --like BEFORE -o new")
-  with_tool(() => {
+  with_samples([:slow], () => {
     write_damaged_files()
     for (bad, exit_code, message) in refusals {
       expected = refusal(exit_code, message)
-      expect run_command(command.replace("BEFORE", "whole").replace("AFTER", bad)) == expected
-      for after in ["whole", "text", "mislabeled", "absent"] {
+      expect run_command(command.replace("BEFORE", "slow").replace("AFTER", bad)) == expected
+      for after in ["slow", "text", "mislabeled", "absent"] {
         expect run_command(command.replace("BEFORE", bad).replace("AFTER", after)) == expected
       }
     }
@@ -927,13 +931,15 @@ test "of two files, the one that's refused is named, and BEFORE is checked first
 }
 
 test "a reader that goes away ends the tool with 141" with scenarios {
-  with_tool(() => {
-    process = start_command("show whole")
+  with_samples([:slow], () => {
+    process = start_command("show slow")
     process.close_output()
     expect process.wait_for_exit(1m) == 141
   })
 }
 
 test "whatever fails, a redacted copy is whole or absent" with scenarios {
-  with_tool(() => check_all_or_nothing("redact whole -o safe", reads: ["show safe", "show whole"]))
+  with_samples([:slow], () => check_all_or_nothing("redact slow -o safe", reads: [
+    "show safe", "show slow",
+  ]))
 }
