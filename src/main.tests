@@ -446,6 +446,18 @@ test "redact --like gives shared names BEFORE's replacements, and the others new
   })
 }
 
+const fast_to_slow_estimates = """
+  After: Earliest estimates that are off by 10x or more:
+    #1 Filter [country, 'NZ', city, 'Wellington']: 40x too low; before: not flagged
+    #7 Scan [refunds]: 41x too high; before: 41x too high
+
+  After: Later ones, which may have inherited the mistake:
+    #3 Nested loop: 40x too low, after #1; before: not flagged
+    #4 Gather: 40x too low, after #1; before: not flagged
+    #5 Materialize [local_orders]: 40x too low, after #1; before: not flagged
+
+  """
+
 const fast_rev1_to_slow = """
   Before: 11 steps, 4 workers, revision 1 (running totals)
   After: 11 steps, 4 workers, revision 2 (increments)
@@ -458,15 +470,7 @@ const fast_rev1_to_slow = """
      +14.235      0.365     14.600             1            1   #4   #4  Gather
        0.000     26.800     26.800             3            3   #1   #1  Filter [country, 'NZ', city, 'Wellington'] (values differ)
 
-  After: Earliest estimates that are off by 10x or more:
-    #1 Filter [country, 'NZ', city, 'Wellington']: 40x too low; before: not flagged
-    #7 Scan [refunds]: 41x too high; before: 41x too high
-
-  After: Later ones, which may have inherited the mistake:
-    #3 Nested loop: 40x too low, after #1; before: not flagged
-    #4 Gather: 40x too low, after #1; before: not flagged
-    #5 Materialize [local_orders]: 40x too low, after #1; before: not flagged
-
+  {fast_to_slow_estimates}
   """
 
 test "compare shows where the time went, and which bad estimate is new" with scenarios {
@@ -538,18 +542,23 @@ test "compare lists unpaired steps, and marks what a missing worker could change
   })
 }
 
+// The report for a factor that none of the sample's estimates is off by.
+fn slow_to_slow(factor: Int) -> Text {
+  """
+    Before: 11 steps, 4 workers, revision 2 (increments)
+    After: 11 steps, 4 workers, revision 2 (increments)
+
+    Time over all workers: 1,654.300 ms before, 1,654.300 ms after, change 0.000 ms
+    No step changed.
+
+    After: No estimate is off by {factor}x or more.
+
+    """
+}
+
 test "compare says so when no step changed and no estimate is bad" with scenarios {
   with_samples([:slow], () => {
-    expect run_command("compare slow slow --factor 42").stdout == """
-      Before: 11 steps, 4 workers, revision 2 (increments)
-      After: 11 steps, 4 workers, revision 2 (increments)
-
-      Time over all workers: 1,654.300 ms before, 1,654.300 ms after, change 0.000 ms
-      No step changed.
-
-      After: No estimate is off by 42x or more.
-
-      """
+    expect run_command("compare slow slow --factor 42").stdout == slow_to_slow(factor: 42)
   })
 }
 
@@ -564,15 +573,7 @@ const fast_to_slow_from_20_ms = """
        0.000     26.800     26.800             3            3   #1   #1  Filter [country, 'NZ', city, 'Wellington'] (values differ)
   Left out: 2 changes under 20 ms, +29.056 ms in all.
 
-  After: Earliest estimates that are off by 10x or more:
-    #1 Filter [country, 'NZ', city, 'Wellington']: 40x too low; before: not flagged
-    #7 Scan [refunds]: 41x too high; before: 41x too high
-
-  After: Later ones, which may have inherited the mistake:
-    #3 Nested loop: 40x too low, after #1; before: not flagged
-    #4 Gather: 40x too low, after #1; before: not flagged
-    #5 Materialize [local_orders]: 40x too low, after #1; before: not flagged
-
+  {fast_to_slow_estimates}
   """
 
 const stopped_to_fast_from_1_ms = """
@@ -624,23 +625,12 @@ const slow_to_stopped_from_2000_ms = """
 
   """
 
-const slow_to_slow = """
-  Before: 11 steps, 4 workers, revision 2 (increments)
-  After: 11 steps, 4 workers, revision 2 (increments)
-
-  Time over all workers: 1,654.300 ms before, 1,654.300 ms after, change 0.000 ms
-  No step changed.
-
-  After: No estimate is off by 100x or more.
-
-  """
-
 test "compare tells leaving every line out from having none" with scenarios {
   with_samples([:slow, :stopped], () => {
     expect run_command("compare slow stopped --min-ms 2000")
       == CommandResult { stdout: slow_to_stopped_from_2000_ms }
     expect run_command("compare slow slow --min-ms 5 --factor 100")
-      == CommandResult { stdout: slow_to_slow }
+      == CommandResult { stdout: slow_to_slow(factor: 100) }
   })
 }
 
@@ -689,34 +679,27 @@ test "compare lists AFTER's later bad estimates, and not BEFORE's" with scenario
   })
 }
 
+// The report as far as its earliest bad estimate.
+fn stopped_to_stopped_start(factor: Int) -> Text {
+  """
+    Before: 4 steps, 3 workers, revision 2 (increments)
+    Before: Stopped early, so its times are those so far.
+    After: 4 steps, 3 workers, revision 2 (increments)
+    After: Stopped early, so its times are those so far.
+
+    Time over all workers: 1,501.400 ms before, 1,501.400 ms after, change 0.000 ms
+    No step changed.
+
+    After: Earliest estimates that are off by {factor}x or more:
+      #0 Scan ["orders, old"]: 4,000x too low; before: 4,000x too low
+
+    """
+}
+
 const stopped_to_stopped = """
-  Before: 4 steps, 3 workers, revision 2 (increments)
-  Before: Stopped early, so its times are those so far.
-  After: 4 steps, 3 workers, revision 2 (increments)
-  After: Stopped early, so its times are those so far.
-
-  Time over all workers: 1,501.400 ms before, 1,501.400 ms after, change 0.000 ms
-  No step changed.
-
-  After: Earliest estimates that are off by 10x or more:
-    #0 Scan ["orders, old"]: 4,000x too low; before: 4,000x too low
-
+  {stopped_to_stopped_start(factor: 10)}
   After: Later ones, which may have inherited the mistake:
     #1 Filter [name, 'O''Brien']: 400x too low, after #0; before: 400x too low
-
-  """
-
-const stopped_to_stopped_by_401 = """
-  Before: 4 steps, 3 workers, revision 2 (increments)
-  Before: Stopped early, so its times are those so far.
-  After: 4 steps, 3 workers, revision 2 (increments)
-  After: Stopped early, so its times are those so far.
-
-  Time over all workers: 1,501.400 ms before, 1,501.400 ms after, change 0.000 ms
-  No step changed.
-
-  After: Earliest estimates that are off by 401x or more:
-    #0 Scan ["orders, old"]: 4,000x too low; before: 4,000x too low
 
   """
 
@@ -725,7 +708,7 @@ test "compare gives a later estimate's old verdict, and no heading if there are 
   with_samples([:stopped], () => {
     expect run_command("compare stopped stopped") == CommandResult { stdout: stopped_to_stopped }
     expect run_command("compare stopped stopped --factor 401")
-      == CommandResult { stdout: stopped_to_stopped_by_401 }
+      == CommandResult { stdout: stopped_to_stopped_start(factor: 401) }
   })
 }
 
