@@ -9,6 +9,7 @@ import ./plan { Plan, Step }
 pub table Sample       | options: Str {
   slow                 | ""
   slow_partial         | "--without-worker 2"
+  slow_partial_rev1    | "--without-worker 2 --revision 1"
   fast                 | "--fast"
   fast_rev1            | "--fast --revision 1"
   stopped              | "--stopped"

@@ -87,3 +87,37 @@ test "redact --like gives shared names BEFORE's replacements, and the others new
     expect contents("same") == contents("plain")
   })
 }
+
+const redacted_pair_compared = """
+  Before: 11 steps, 4 workers, revision 2 (increments)
+  After: 11 steps, 4 workers, revision 1 (running totals)
+  After: No section from worker 2: >= marks a lower bound, and ~ could go either way.
+
+  Time over all workers: 463.920 ms before, >=1,210.200 ms after, change >=+746.280 ms
+   Change ms  Before ms   After ms  Execs before  Execs after  Was  Now  Step (unconfirmed)
+  >=+768.081     29.219  >=797.300            59      >=1,630   #2   #2  Index scan [table_5, index_6]
+     +21.743      0.557     22.300             1            1   #5   #5  Materialize [subplan_7]
+     +14.235      0.365     14.600             1            1   #4   #4  Gather
+    >=+9.921      0.379   >=10.300             3          >=2   #3   #3  Nested loop
+    >=-8.800     26.800   >=18.000             3          >=2   #1   #1  Filter [column_1, 'value_2', column_3, 'value_17'] (values differ)
+   >=-58.900    180.500  >=121.600             3          >=2   #0   #0  Scan [table_0]
+
+  After: Earliest estimates that are off by 10x or more:
+    #1 Filter [column_1, 'value_2', column_3, 'value_17']: ~40x too low (unconfirmed); before: not flagged
+    #7 Scan [table_10]: 41x too high; before: 41x too high
+
+  After: Later ones, which may have inherited the mistake:
+    #3 Nested loop: ~41x too low (unconfirmed), after #1; before: not flagged
+    #4 Gather: 40x too low (unconfirmed), after #1; before: not flagged
+    #5 Materialize [subplan_7]: 40x too low (unconfirmed), after #1; before: not flagged
+
+  """
+
+test "copies made with --like can be compared, across revisions and without a worker"
+    with scenarios {
+  with_samples([:fast, :slow_partial_rev1], () => {
+    expect run_command("redact fast -o before") == CommandResult {}
+    expect run_command("redact slow_partial_rev1 --like fast -o after") == CommandResult {}
+    expect run_command("compare before after") == CommandResult { stdout: redacted_pair_compared }
+  })
+}

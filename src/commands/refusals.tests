@@ -58,6 +58,16 @@ test "no command overwrites a file" with scenarios {
   })
 }
 
+test "a redacted copy isn't overwritten by another" with scenarios {
+  with_samples([:fast, :slow_partial_rev1], () => {
+    expect run_command("redact fast -o safe") == CommandResult {}
+    before = contents("safe")
+    expect run_command("redact slow_partial_rev1 -o safe")
+      == refusal(3, "\"safe\": it already exists")
+    expect contents("safe") == before
+  })
+}
+
 fn write_damaged_files() {
   write_file("text", "hello")
   write_file("broken.qpln", "QPLNH")

@@ -68,6 +68,13 @@ test "show prints the plan, with lower bounds where a worker is missing" with sc
   })
 }
 
+test "show prints the same lower bounds from running totals" with scenarios {
+  expected = slow_partial_plan.replace("2 (increments)", "1 (running totals)")
+  with_samples([:slow_partial_rev1], () => {
+    expect run_command("show slow_partial_rev1") == CommandResult { stdout: expected }
+  })
+}
+
 test "show judges estimates by the factor that's given" with scenarios {
   with_samples([:slow], () => {
     shown = run_command("show slow --factor 41").stdout
