@@ -9,7 +9,7 @@ import ./comparison { Comparison }
 import ./counters { BadReadings, Count, Revision }
 import ./estimates { Factor }
 import ./plan { WorkerId }
-import ./profile { Profile }
+import ./profile
 import ./redact
 import ./report { Report }
 import ./samples
@@ -65,21 +65,29 @@ SampleOptions is cli.Cli { out as "-o --out" }
 data BadUsage { message: Text }
 data Damaged { file: cli.File, message: Text }
 
-fn load(file: cli.File) -> Capture { wire.decode(io.read(file.path())) }
-
-// A command that reads two captures checks all of each as it's read, and says which is damaged.
-fn load_one_of_two(file: cli.File) -> Capture {
-  {
-    loaded = load(file)
-    _ = Profile(loaded)
-    loaded
-  } catch failure {
+// Reads a capture, and refuses it if its bytes or its counters are damaged. The counters are left
+// to `prepare`, since a report checks them anyway as it adds them up.
+fn load<T>(file: cli.File, prepare: fn(take Capture) -> T fails BadReadings) -> T {
+  prepare(decode_file(file)) catch failure {
     match failure {
       wire.Unreadable(e) => fail Damaged { file, message: e.message() }
       BadReadings(e) => fail Damaged { file, message: e.message }
       io.Error(e) => fail e
     }
   }
+}
+
+fn decode_file(file: cli.File) -> Capture { wire.decode(io.read(file.path())) }
+
+fn analyze(file: cli.File, factor: Factor) -> Report {
+  load(file, (take capture) => Report(capture, factor))
+}
+
+fn load_original(file: cli.File) -> Capture {
+  load(file, (take capture) => {
+    profile.check_counters(capture)
+    capture
+  })
 }
 
 fn save(capture: Capture, out: cli.File) { io.save_new(out.path(), wire.encode(capture)) }
@@ -107,27 +115,21 @@ fn sample(options: SampleOptions) -> Capture {
 }
 
 fn compare(before: cli.File, after: cli.File, factor: Factor) -> Comparison {
-  earlier = Report(load_one_of_two(before), factor)
-  Comparison(earlier, Report(load_one_of_two(after), factor))
+  Comparison(analyze(before, factor), analyze(after, factor))
 }
 
-fn save_redacted(file: cli.File, out: cli.File) {
-  original = load(file)
-  _ = Profile(original)  // This refuses counters that nobody could read from the copy either.
-  save(redact.without_private_names(original), out)
-}
-
-fn save_redacted_like(file: cli.File, like: cli.File, out: cli.File) {
-  before = load_one_of_two(like)
-  save(redact.without_private_names(load_one_of_two(file), before.names), out)
+fn redacted(file: cli.File, like: cli.File?) -> Capture {
+  other = like else return redact.without_private_names(load_original(file))
+  before = load_original(other)
+  redact.without_private_names(load_original(file), before.names)
 }
 
 fn run(command: Command) {
   // All that `redact` ever saves is the redacted form of a capture that it read.
   claim before io.save_new(_, bytes) {
-    command is :sample(_) or any load(_) returned original {
+    command is :sample(_) or any decode_file(_) returned original {
       if command is :redact(_, options) and options.like is not none {
-        any load(_) returned before {
+        any decode_file(_) returned before {
           bytes == wire.encode(redact.without_private_names(original, before.names))
         }
       } else {
@@ -138,14 +140,19 @@ fn run(command: Command) {
 
   match command {
     :sample(options) => save(sample(options), options.out)
-    :show(file, options) => print(Report(load(file), options.factor).annotated_plan())
-    :estimates(file, options) => print(Report(load(file), options.factor).bad_estimates())
+    :show(file, options) => print(analyze(file, options.factor).annotated_plan())
+    :estimates(file, options) => print(analyze(file, options.factor).bad_estimates())
     :compare(before, after, options) =>
       print(compare(before, after, options.factor).text(options.min_ms))
-    :redact(file, options) => match options.like {
-      some(like) => save_redacted_like(file, like, options.out)
-      none => save_redacted(file, options.out)
-    }
+    :redact(file, options) => save(redacted(file, options.like), options.out)
+  }
+}
+
+fn Command.reads_two_captures(self) -> Bool {
+  match self {
+    :compare(..) => true
+    :redact(_, options) => options.like is not none
+    :sample(..) | :show(..) | :estimates(..) => false
   }
 }
 
@@ -160,9 +167,9 @@ fn main() -> u8 {
   command = cli.read<Command>("planread") catch e { return cli.report(e) }
   run(command) catch failure {
     return match failure {
-      wire.Unreadable(e) => refuse(1, e.message())
-      BadReadings(e) => refuse(1, e.message)
-      Damaged(e) => io.report(1, "planread: {e.file}: {system.unquoted_line(e.message)}")
+      Damaged(e) if command.reads_two_captures() =>
+        io.report(1, "planread: {e.file}: {system.unquoted_line(e.message)}")
+      Damaged(e) => refuse(1, e.message)
       BadUsage(e) => refuse(2, e.message)
       io.Error(e) => io.report(3, "planread: {e}")
     }

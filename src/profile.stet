@@ -1,6 +1,6 @@
 // Where the time went: each step's own work, and its total with the steps that it owns.
 import ./capture { Capture, Work, lost_sections_give_lower_bounds }
-import ./counters { Count }
+import ./counters { BadReadings, Count }
 import ./plan { Plan }
 
 pub data Total { micros: Count, is_partial: Bool }
@@ -9,12 +9,7 @@ pub data Total { micros: Count, is_partial: Bool }
 pub data Profile { own: List<Work>, totals: List<Total> }
 
 pub fn Profile.new(capture: Capture) -> Profile {
-  // Counters are refused only for the reasons that FORMAT.md gives.
-  claim succeeds
-    == ((every id in 0..capture.plan.steps.size { capture.can_combine(id) })
-      and range_list(0, capture.plan.steps.size).sum(id => recorded_micros(capture, id))
-        <= Int.max_value())
-
+  claim succeeds == has_valid_counters(capture)
   claim if succeeds {
     result.own.size == result.totals.size == capture.plan.steps.size
   }
@@ -38,6 +33,29 @@ pub fn Profile.new(capture: Capture) -> Profile {
 
   totals = add_up(capture.plan, own)
   Profile { own, totals }
+}
+
+// Refuses the same counters as a Profile would, for a caller that has no use for one.
+pub fn check_counters(capture: Capture) {
+  claim succeeds == has_valid_counters(capture)
+
+  var micros: i128 = 0
+  for id in 0..capture.plan.steps.size {
+    invariant micros == range_list(0, id).sum(done => recorded_micros(capture, done))
+
+    work = capture.work(id)
+    prove work.counters.value(:micros) == recorded_micros(capture, id)
+    micros += work.counters.micros
+  }
+
+  if micros > Int.max_value() { fail BadReadings.too_large }
+}
+
+// What FORMAT.md asks of a capture's counters.
+spec fn has_valid_counters(capture: Capture) -> Bool {
+  (every id in 0..capture.plan.steps.size { capture.can_combine(id) })
+    and range_list(0, capture.plan.steps.size).sum(id => recorded_micros(capture, id))
+      <= Int.max_value()
 }
 
 spec fn recorded_micros(capture: Capture, id: Int) -> Int {

@@ -1,5 +1,6 @@
 import ./counters { Counters }
 import ./plan { Step, StepId }
+import ./samples
 import ./worlds { World }
 
 fn reading(inputs: [StepId]) -> Step { Step { operator: :append, estimate: 1, inputs } }
@@ -16,6 +17,19 @@ test "a total that doesn't fit is refused" {
     took(Int.max_value()),
     took(1),
   ]) fails :too_large
+}
+
+test "checking the counters gives the same reason as a profile does, even if there are two" {
+  var damaged = samples.refunds(:running_totals)
+  expect check_counters(damaged) succeeds
+
+  damaged.sections[0].readings[4] = [Counters { micros: Int.max_value() }]
+  expect Profile(damaged) fails :too_large
+  expect check_counters(damaged) fails :too_large
+
+  damaged.sections[0].readings[10].push(Counters {})
+  expect Profile(damaged) fails :went_down
+  expect check_counters(damaged) fails :went_down
 }
 
 test "every step's total matches a slow model" (world: World) {
