@@ -24,18 +24,15 @@ type Command =
   | show(file: cli.File, ReportOptions)       // print the annotated plan and its slowest steps
   | estimates(file: cli.File, ReportOptions)  // find the earliest badly wrong row estimates
   // show what changed between two runs
-  | compare(before: cli.File, after: cli.File, CompareOptions)
+  | compare(before: cli.File, after: cli.File, ReportOptions, CompareOptions)
   | redact(file: cli.File, RedactOptions)  // write a copy with its private names replaced
 
-const usual_factor = 10
-
 data ReportOptions {
-  factor: Factor = usual_factor,  // an estimate is bad if it's this many times too low or too high
+  factor: Factor = 10,  // an estimate is bad if it's this many times too low or too high
 }
 
 data CompareOptions {
-  factor: Factor = usual_factor,  // an estimate is bad if it's this many times too low or too high
-  min_ms: Count = 0,              // leave out changes of under this many milliseconds
+  min_ms: Count = 0,  // leave out changes of under this many milliseconds
 }
 
 data SampleOptions {
@@ -142,8 +139,8 @@ fn run(command: Command) {
     :sample(options) => save(sample(options), options.out)
     :show(file, options) => print(analyze(file, options.factor).annotated_plan())
     :estimates(file, options) => print(analyze(file, options.factor).bad_estimates())
-    :compare(before, after, options) =>
-      print(compare(before, after, options.factor).text(options.min_ms))
+    :compare(before, after, options, CompareOptions { min_ms }) =>
+      print(compare(before, after, options.factor).text(min_ms))
     :redact(file, options) => save(redacted(file, options.like), options.out)
   }
 }
