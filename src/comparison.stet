@@ -45,8 +45,11 @@ pub fn Comparison.text(self, min_ms: Count) -> Text {
 
 fn about(title: Str, side: Report) -> Text {
   text = side.summary() + side.warning()
-  text.lines().map(line => "{title}: {line}\n").join("")
+  text.lines().map(line => titled(title, "{line}\n")).join("")
 }
+
+// Says which capture a line or a paragraph is about.
+fn titled(title: Str, text: Str) -> Text { "{title}: {text}" }
 
 fn Comparison.totals(self) -> Text {
   (earlier, later) = (@before.total(), @after.total())
@@ -73,7 +76,7 @@ fn Comparison.table(self, lines: [Line]) -> Text {
   proved require every line in lines { line.is_from(@pairs) }
 
   // A missing worker could have spent any time in its steps, so the order could be wrong.
-  step = figures.verdict("Step", @before.total().is_partial or @after.total().is_partial)
+  step = figures.mark_unconfirmed("Step", @before.total().is_partial or @after.total().is_partial)
   var rows: List<List<Text>> = [
     ["Change ms", "Before ms", "After ms", "Execs before", "Execs after", "Was", "Now", step],
   ]
@@ -119,13 +122,14 @@ fn cells(side: Report, step: StepId?) -> Cells {
 }
 
 fn Comparison.bad_estimates(self) -> Text {
-  @after.verdicts("After: ", id => "; before: {@earlier_verdict(id)}")
+  paragraphs = @after.paragraphs(id => "; before: {@earlier_verdict(id)}")
+  paragraphs.map(paragraph => titled("After", paragraph)).join("\n")
 }
 
 fn Comparison.earlier_verdict(self, id: StepId) -> Text {
   require id < @after.capture.plan.steps.size
 
   partner = @pairs.was[id] else return "no such step"
-  @before.miss(partner)
-    else figures.verdict("not flagged", @before.findings[partner].is_unconfirmed)
+  @before.verdict(partner)
+    else figures.mark_unconfirmed("not flagged", @before.findings[partner].is_unconfirmed)
 }

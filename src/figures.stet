@@ -13,8 +13,8 @@ pub fn ratio(text: Str, is_partial: Bool) -> Text {
   if is_partial { "~{text}" } else { text }
 }
 
-// A conclusion that's drawn from lower bounds could be overturned by the true figures.
-pub fn verdict(text: Str, is_unconfirmed: Bool) -> Text {
+// A verdict or a ranking that's drawn from lower bounds could be overturned by the true figures.
+pub fn mark_unconfirmed(text: Str, is_unconfirmed: Bool) -> Text {
   if is_unconfirmed { "{text} (unconfirmed)" } else { text }
 }
 

@@ -43,34 +43,35 @@ pub fn Report.new(take capture: Capture, factor: Factor) -> Report {
 pub fn Report.annotated_plan(self) -> Text { "{@summary()}{@warning()}\n{@tree()}\n{@slowest()}" }
 
 pub fn Report.bad_estimates(self) -> Text {
-  @warning() + @verdicts("", id => {
+  paragraphs = @paragraphs(id => {
     if @findings[id].is_earliest() { "\n    {@evidence(id)}" } else { "" }
   })
+
+  @warning() + paragraphs.join("\n")
 }
 
-// Lists every bad estimate, with the earliest first. Each heading begins with `prefix`, and each
-// step's verdict is followed by its `remark`.
-pub fn Report.verdicts(self, prefix: Str, remark: fn(StepId) -> Text) -> Text {
-  var earliest = "", later = ""
+// Lists the earliest bad estimates in one paragraph, and any later ones in a second. Each paragraph
+// begins with its heading, and each step's verdict is followed by its `remark`.
+pub fn Report.paragraphs(self, remark: fn(StepId) -> Text) -> List<Text> {
+  var earliest = @first_heading(), later = ""
   for id, finding in @findings {
-    miss = @miss(id) else continue
+    words = @verdict(id) else continue
     if finding.follows is some(first) {
-      later += "  {@label(id)}: {miss}, after #{first}{remark(id)}\n"
+      if later.is_empty() {
+        later = "Later ones, which may have inherited the mistake:\n"
+      }
+
+      later += "  {@label(id)}: {words}, after #{first}{remark(id)}\n"
     } else {
-      earliest += "  {@label(id)}: {miss}{remark(id)}\n"
+      earliest += "  {@label(id)}: {words}{remark(id)}\n"
     }
   }
 
-  var text = "{prefix}{@estimates_heading()}{earliest}"
-  if not later.is_empty() {
-    text += "\n{prefix}Later ones, which may have inherited the mistake:\n{later}"
-  }
-
-  text
+  if later.is_empty() { [earliest] } else { [earliest, later] }
 }
 
 // The line above the earliest bad estimates, or the one that says that there are none.
-fn Report.estimates_heading(self) -> Text {
+fn Report.first_heading(self) -> Text {
   if @findings.any(finding => finding.is_earliest()) {
     return "Earliest estimates that are off by {@factor}x or more:\n"
   }
@@ -134,8 +135,8 @@ fn Report.tree(self) -> Text {
 
     var step = line.branch + @label(id)
     if uses[id] > 1 { step += " (shared, used {uses[id]} times)" }
-    if @miss(id) is some(miss) {
-      step += if @findings[id].is_earliest() { "  !! {miss}" } else { "  ! {miss}" }
+    if @verdict(id) is some(verdict) {
+      step += if @findings[id].is_earliest() { "  !! {verdict}" } else { "  ! {verdict}" }
     }
 
     rows.push(@row(id, step))
@@ -184,7 +185,7 @@ fn Report.slowest(self) -> Text {
 
   // A missing worker could have spent any time in its steps, so any of them could be the slowest.
   var rows: List<List<Text>> = [
-    ["Own ms", "Share", figures.verdict("Slowest steps", whole.is_partial)],
+    ["Own ms", "Share", figures.mark_unconfirmed("Slowest steps", whole.is_partial)],
   ]
   for id in timed.first_items(slowest_shown) {
     own = @profile.own[id]
@@ -224,7 +225,8 @@ fn shown(name: Name) -> Text {
 
 fn quoted(text: Str, quote: Str) -> Text { "{quote}{text.replace(quote, quote + quote)}{quote}" }
 
-pub fn Report.miss(self, id: StepId) -> Text? {
+// Words a step's bad estimate, as in `~40x too low (unconfirmed)`.
+pub fn Report.verdict(self, id: StepId) -> Text? {
   require id < @capture.plan.steps.size
   claim (result is none) == (@findings[id].miss is none)
   claim if result is some(text) {
@@ -236,5 +238,5 @@ pub fn Report.miss(self, id: StepId) -> Text? {
   finding = @findings[id]
   miss = try finding.miss
   times = figures.ratio("{miss.times}".with_commas(), @profile.own[id].is_partial)
-  figures.verdict("{times}x too {miss.direction.name}", finding.is_unconfirmed)
+  figures.mark_unconfirmed("{times}x too {miss.direction.name}", finding.is_unconfirmed)
 }
