@@ -3,12 +3,13 @@ import unicode
 import ./changes { Line, Side }
 import ./counters { Count }
 import ./figures
+import ./labels
 import ./likeness
 import ./pairing { Pairing }
 import ./plan { StepId }
-import ./report { Report }
+import ./analysis { Analysis }
 
-pub type Comparison { before: Report, after: Report, pairs: Pairing, lines: List<Line> }
+pub type Comparison { before: Analysis, after: Analysis, pairs: Pairing, lines: List<Line> }
   claim @pairs.now.size == @before.capture.plan.steps.size
   claim @pairs.was.size == @after.capture.plan.steps.size
   claim every line in @lines { line.is_from(@pairs) }
@@ -17,7 +18,7 @@ pub type Comparison { before: Report, after: Report, pairs: Pairing, lines: List
   // The changes, small ones included, add up to the change in total time.
   claim @lines.sum(line => line.change.micros) == @after.total().micros - @before.total().micros
 
-pub fn Comparison.new(take before: Report, take after: Report) -> Comparison {
+pub fn Comparison.new(take before: Analysis, take after: Analysis) -> Comparison {
   claim identical(result.before, old before) and identical(result.after, old after)
   claim if likeness.looks(result.before.capture, result.after.capture) returns both {
     result.pairs == Pairing(both.0, both.1)
@@ -43,7 +44,7 @@ pub fn Comparison.text(self, min_ms: Count) -> Text {
   "{captures}\n{@totals()}{@steps(min_ms)}\n{@bad_estimates()}"
 }
 
-fn about(title: Str, side: Report) -> Text {
+fn about(title: Str, side: Analysis) -> Text {
   text = side.summary() + side.warning()
   text.lines().map(line => titled(title, "{line}\n")).join("")
 }
@@ -89,8 +90,8 @@ fn Comparison.row(self, line: Line) -> List<Text> {
 
   (before, after) = (cells(@before, line.was), cells(@after, line.now))
   var step = match line.now {
-    some(now) => @after.description(now)
-    none => @before.description(line.was else panic("a line has at least one step"))
+    some(now) => labels.description(@after.capture, now)
+    none => labels.description(@before.capture, line.was else panic("a line has at least one step"))
   }
 
   if line.values_differ { step += " (values differ)" }
@@ -109,7 +110,7 @@ fn Comparison.row(self, line: Line) -> List<Text> {
 // What a row says about one capture's step.
 data Cells { time: Text, executions: Text, number: Text }
 
-fn cells(side: Report, step: StepId?) -> Cells {
+fn cells(side: Analysis, step: StepId?) -> Cells {
   proved require step is not some(known) or known < side.capture.plan.steps.size
 
   id = step else return Cells { time: "-", executions: "-", number: "-" }

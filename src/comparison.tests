@@ -7,7 +7,7 @@ import ./wire
 import ./worlds { World }
 
 fn compared(before: Capture, after: Capture, factor: Int = 10, min_ms: Count = 0) -> Text {
-  Comparison(Report(before, factor), Report(after, factor)).text(min_ms)
+  Comparison(Analysis(before, factor), Analysis(after, factor)).text(min_ms)
 }
 
 fn expect_as_modeled(before: Query, after: Query, factor: Int, min_ms: Count) {
@@ -146,7 +146,7 @@ test "compare names just the bad estimates that estimates finds in AFTER, whatev
   min_ms = each(0, Int.max_value())
   for seed in 0..300 {
     (before, after) = queries.mixed(seed)
-    found = Report(after.capture(), 10).bad_estimates()
+    found = Analysis(after.capture(), 10).bad_estimates()
     printed = compared(before.capture(), after.capture(), min_ms: min_ms)
     named = printed.lines().filter(line => line.contains("; before: "))
     expect named.map(line => "{line.cut(';').0}")

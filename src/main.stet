@@ -11,7 +11,7 @@ import ./estimates { Factor }
 import ./plan { WorkerId }
 import ./profile
 import ./redact
-import ./report { Report }
+import ./analysis { Analysis }
 import ./samples
 import ./wire
 
@@ -76,8 +76,8 @@ fn load<T>(file: cli.File, prepare: fn(take Capture) -> T fails BadReadings) -> 
 
 fn decode_file(file: cli.File) -> Capture { wire.decode(io.read(file.path())) }
 
-fn analyze(file: cli.File, factor: Factor) -> Report {
-  load(file, (take capture) => Report(capture, factor))
+fn analyze(file: cli.File, factor: Factor) -> Analysis {
+  load(file, (take capture) => Analysis(capture, factor))
 }
 
 fn load_original(file: cli.File) -> Capture {

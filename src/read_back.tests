@@ -3,7 +3,7 @@ import ./capture { Capture }
 import ./model { Model }
 import ./names { Kind, Name }
 import ./plan { Plan, Step }
-import ./report { Report }
+import ./analysis { Analysis }
 import ./worlds
 
 // All that a reader can tell of a name.
@@ -81,7 +81,7 @@ fn expect_to_read_back(pool: [Name], seed: Int) {
   nameless = model.world.capture()
   steps =
     nameless.plan.steps.map(step => Step { ..step, names: List.filled_by(pool.size, id => id) })
-  printed = Report(Capture { ..nameless, names: pool, plan: Plan(steps) }, 10)
+  printed = Analysis(Capture { ..nameless, names: pool, plan: Plan(steps) }, 10)
   expect without_names(printed.annotated_plan() + printed.bad_estimates(), pool)
     == (model.annotated_plan() + model.bad_estimates()).replace("Append", "Append []")
 }

@@ -1,6 +1,6 @@
 import codec
 import ./redact
-import ./report { Report }
+import ./analysis { Analysis }
 import ./samples
 import ./worlds { World }
 
@@ -240,7 +240,7 @@ test "damage behind a correct checksum is refused or reported on, and never pani
     edit damaged = parts[choice % 3]
     damaged[Int(at) % damaged.size] = byte
     file = Bodies { pool: parts[0], steps: parts[1], workers: [parts[2]] }.file()
-    found = Report(decode(file), 10) catch _ { return }
+    found = Analysis(decode(file), 10) catch _ { return }
     expect not found.annotated_plan().is_empty() and not found.bad_estimates().is_empty()
   }
 }

@@ -1,19 +1,16 @@
 // The text that's printed about one capture.
-import printf
 import unicode
 import ./capture { Capture }
 import ./estimates { Factor, Finding }
 import ./figures
-import ./names { Name }
+import ./labels
 import ./outline
 import ./plan { StepId }
 import ./profile { Profile, Total }
 
 const slowest_shown = 5
-const name_bytes_shown = 128
-const name_delimiters = ascii_set(",[]'\"")
 
-pub type Report {
+pub type Analysis {
   pub readonly capture: Capture,
   pub readonly profile: Profile,
   factor: Factor,
@@ -24,7 +21,7 @@ pub type Report {
   claim profile.is_total_of(@profile.totals[@capture.plan.root()], @profile.own)
   claim profile.adds_up(@capture.plan, @profile.own, @profile.totals)
 
-pub fn Report.new(take capture: Capture, factor: Factor) -> Report {
+pub fn Analysis.new(take capture: Capture, factor: Factor) -> Analysis {
   // A capture gets its report unless FORMAT.md rules out its counters.
   claim succeeds == (Profile(old capture) returns _)
   claim if succeeds {
@@ -37,12 +34,12 @@ pub fn Report.new(take capture: Capture, factor: Factor) -> Report {
 
   times = Profile(capture)
   findings = estimates.find(capture.plan, times.own, factor)
-  Report { capture, profile: times, factor, findings }
+  Analysis { capture, profile: times, factor, findings }
 }
 
-pub fn Report.annotated_plan(self) -> Text { "{@summary()}{@warning()}\n{@tree()}\n{@slowest()}" }
+pub fn Analysis.annotated_plan(self) -> Text { "{@summary()}{@warning()}\n{@tree()}\n{@slowest()}" }
 
-pub fn Report.bad_estimates(self) -> Text {
+pub fn Analysis.bad_estimates(self) -> Text {
   paragraphs = @paragraphs(id => {
     if @findings[id].is_earliest() { "\n    {@evidence(id)}" } else { "" }
   })
@@ -52,7 +49,7 @@ pub fn Report.bad_estimates(self) -> Text {
 
 // Lists the earliest bad estimates in one paragraph, and any later ones in a second. Each paragraph
 // begins with its heading, and each step's verdict is followed by its `remark`.
-pub fn Report.paragraphs(self, remark: fn(StepId) -> Text) -> List<Text> {
+pub fn Analysis.paragraphs(self, remark: fn(StepId) -> Text) -> List<Text> {
   var earliest = @first_heading(), later = ""
   for id, finding in @findings {
     words = @verdict(id) else continue
@@ -61,9 +58,9 @@ pub fn Report.paragraphs(self, remark: fn(StepId) -> Text) -> List<Text> {
         later = "Later ones, which may have inherited the mistake:\n"
       }
 
-      later += "  {@label(id)}: {words}, after #{first}{remark(id)}\n"
+      later += "  {labels.numbered(@capture, id)}: {words}, after #{first}{remark(id)}\n"
     } else {
-      earliest += "  {@label(id)}: {words}{remark(id)}\n"
+      earliest += "  {labels.numbered(@capture, id)}: {words}{remark(id)}\n"
     }
   }
 
@@ -71,7 +68,7 @@ pub fn Report.paragraphs(self, remark: fn(StepId) -> Text) -> List<Text> {
 }
 
 // The line above the earliest bad estimates, or the one that says that there are none.
-fn Report.first_heading(self) -> Text {
+fn Analysis.first_heading(self) -> Text {
   if @findings.any(finding => finding.is_earliest()) {
     return "Earliest estimates that are off by {@factor}x or more:\n"
   }
@@ -85,7 +82,7 @@ fn Report.first_heading(self) -> Text {
   "No estimate is off by {@factor}x or more{scope}.\n"
 }
 
-fn Report.evidence(self, id: StepId) -> Text {
+fn Analysis.evidence(self, id: StepId) -> Text {
   require id < @capture.plan.steps.size
 
   own = @profile.own[id]
@@ -94,14 +91,14 @@ fn Report.evidence(self, id: StepId) -> Text {
   "rows per execution: {estimate} estimated, {figures.rows_per_execution(own)} actual; executions: {executions}"
 }
 
-pub fn Report.summary(self) -> Text {
+pub fn Analysis.summary(self) -> Text {
   steps = @capture.plan.steps.size.with_noun("step", "steps")
   workers = @capture.plan.workers().size.with_noun("worker", "workers")
   "{steps}, {workers}, revision {@capture.revision.number} ({@capture.revision.meaning})\n"
 }
 
 // The lines that every report has near its top, if the capture isn't the whole of a finished run.
-pub fn Report.warning(self) -> Text {
+pub fn Analysis.warning(self) -> Text {
   claim result.ends_with("Stopped early, so its times are those so far.\n")
     == any id in 0..@capture.plan.steps.size { @capture.is_interrupted(id) }
 
@@ -113,14 +110,14 @@ pub fn Report.warning(self) -> Text {
   text
 }
 
-fn Report.missing_sections(self) -> Text {
+fn Analysis.missing_sections(self) -> Text {
   missing = @capture.missing_workers().map(worker => "{worker}")
   if missing.is_empty() { return "" }
   noun = if missing.size == 1 { "worker" } else { "workers" }
   "No section from {noun} {missing.join(", ")}: >= marks a lower bound, and ~ could go either way.\n"
 }
 
-fn Report.tree(self) -> Text {
+fn Analysis.tree(self) -> Text {
   uses = @capture.plan.use_counts()
   var rows: List<List<Text>> = [
     ["Total ms", "Own ms", "Rows", "Execs", "Rows/exec", "Estimate", "Step"],
@@ -133,7 +130,7 @@ fn Report.tree(self) -> Text {
       continue
     }
 
-    var step = line.branch + @label(id)
+    var step = line.branch + labels.numbered(@capture, id)
     if uses[id] > 1 { step += " (shared, used {uses[id]} times)" }
     if @verdict(id) is some(verdict) {
       step += if @findings[id].is_earliest() { "  !! {verdict}" } else { "  ! {verdict}" }
@@ -147,7 +144,7 @@ fn Report.tree(self) -> Text {
   table + "\n!! is an earliest bad estimate, and ! is one that has another beneath it.\n"
 }
 
-fn Report.row(self, id: StepId, take step: Text) -> List<Text> {
+fn Analysis.row(self, id: StepId, take step: Text) -> List<Text> {
   require id < @capture.plan.steps.size
 
   // A step's own figures are marked exactly when a worker that was given it is missing.
@@ -169,9 +166,9 @@ fn Report.row(self, id: StepId, take step: Text) -> List<Text> {
   ]
 }
 
-pub fn Report.total(self) -> Total { @profile.totals[@capture.plan.root()] }
+pub fn Analysis.total(self) -> Total { @profile.totals[@capture.plan.root()] }
 
-fn Report.slowest(self) -> Text {
+fn Analysis.slowest(self) -> Text {
   whole = @total()
   heading = "Time over all workers: {figures.milliseconds(whole.micros, whole.is_partial)} ms\n"
   if whole.micros == 0 { return heading }
@@ -193,40 +190,15 @@ fn Report.slowest(self) -> Text {
     rows.push([
       figures.milliseconds(micros, own.is_partial),
       figures.share(micros, whole),
-      @label(id),
+      labels.numbered(@capture, id),
     ])
   }
 
   heading + unicode.format_table(rows, [:right, :right])
 }
 
-fn Report.label(self, id: StepId) -> Text {
-  require id < @capture.plan.steps.size
-
-  "#{id} {@description(id)}"
-}
-
-pub fn Report.description(self, id: StepId) -> Text {
-  require id < @capture.plan.steps.size
-
-  step = @capture.plan.steps[id]
-  if step.names.is_empty() { return step.operator.title }
-  "{step.operator.title} [{step.names.map(name => shown(@capture.name(name))).join(", ")}]"
-}
-
-// Names come from customers, so they may be very long, hold a terminal's escape codes or imitate
-// the text around them. Quoting comes last, so that a cut can't split a doubled quote.
-fn shown(name: Name) -> Text {
-  var text = printf.replace_control_chars(name.text.first_bytes(name_bytes_shown))
-  if name.text.size > name_bytes_shown { text += "…" }
-  if name.kind is :value { return quoted(text, "'") }
-  if text.find_in(name_delimiters) is none { text } else { quoted(text, "\"") }
-}
-
-fn quoted(text: Str, quote: Str) -> Text { "{quote}{text.replace(quote, quote + quote)}{quote}" }
-
 // Words a step's bad estimate, as in `~40x too low (unconfirmed)`.
-pub fn Report.verdict(self, id: StepId) -> Text? {
+pub fn Analysis.verdict(self, id: StepId) -> Text? {
   require id < @capture.plan.steps.size
   claim (result is none) == (@findings[id].miss is none)
   claim if result is some(text) {

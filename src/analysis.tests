@@ -3,41 +3,17 @@ import ./model { Model }
 import ./samples
 import ./worlds { Burst, Draft, Worker, World }
 
-expect shown(Name { kind: :value, text: "a\nb\u{1b}[2J" }) == "'a\u{fffd}b\u{fffd}[2J'"
-expect shown(Name { kind: :table, text: "x" + "é".repeat(64) }) == "x" + "é".repeat(63) + "…"
-expect shown(Name { kind: :table, text: "x".repeat(128) }) == "x".repeat(128)
-expect shown(Name { kind: :table, text: "x".repeat(129) }) == "x".repeat(128) + "…"
-
-test "only the kind of quote that's around a name is doubled" {
-  expect shown(Name { kind: :value, text: `it's "a", [b]` }) == `'it''s "a", [b]'`
-  expect shown(Name { kind: :builtin, text: `it's "a", [b]` }) == `"it's ""a"", [b]"`
-}
-
-test "quoting goes by what's left of a long name" {
-  start = "x".repeat(127)
-  expect shown(Name { kind: :table, text: "{start}x," }) == "{start}x…"
-  expect shown(Name { kind: :table, text: "{start},x" }) == "\"{start},…\""
-  expect shown(Name { kind: :value, text: "{start}'" }) == "'{start}'''"
-  expect shown(Name { kind: :value, text: "{start}''" }) == "'{start}''…'"
-}
-
-test "one value doesn't print as two" {
-  var seen = samples.stopped(:increments)
-  seen.names[0] = Name { kind: :value, text: "a', 'b" }
-  expect Report(seen, 10).label(0) == "#0 Scan ['a'', ''b']"
-}
-
 test "neither report prints a name's escape codes, or the whole of a long one" {
   var hostile = samples.refunds(:increments)
   for edit name in hostile.names { name.text = "\u{1b}[2J\n" + "x".repeat(200) }
-  printed = Report(hostile, 10)
+  printed = Analysis(hostile, 10)
   text = each(printed.annotated_plan(), printed.bad_estimates())
   expect text.contains("#7 Scan [\"\u{fffd}[2J\u{fffd}{"x".repeat(123)}…\"]")
   expect not text.contains("\u{1b}") and not text.contains("x".repeat(124))
 }
 
 fn expect_as_modeled(world: World, factor: Factor) {
-  printed = Report(world.capture(), factor)
+  printed = Analysis(world.capture(), factor)
   expect printed.annotated_plan() == Model { world, factor }.annotated_plan()
   expect printed.bad_estimates() == Model { world, factor }.bad_estimates()
 }
@@ -66,7 +42,7 @@ test "both reports match the model when steps give less than a row for each exec
 test "an unfinished execution is counted even on top of the most that a capture can store" {
   var stopped = samples.stopped(:increments)
   stopped.sections[1].readings[1] = [Counters { executions: Int.max_value() }]
-  expect Report(stopped, 10).row(1, "")[2..5] == ["3,000", "9,223,372,036,854,775,808", "0.0"]
+  expect Analysis(stopped, 10).row(1, "")[2..5] == ["3,000", "9,223,372,036,854,775,808", "0.0"]
 }
 
 // Worker 0 runs a step for each of these times, and the last step reads the others.
@@ -77,7 +53,7 @@ fn slowest_of(times: [u32]) -> List<Text> {
     bursts: [Burst { worker: 0, rows: 1, executions: 1, micros }],
   })
 
-  steps_named(Report(World { revision: :increments, drafts, lost: [] }.capture(), 10).slowest())
+  steps_named(Analysis(World { revision: :increments, drafts, lost: [] }.capture(), 10).slowest())
 }
 
 fn steps_named(printed: Str) -> List<Text> {
@@ -101,7 +77,7 @@ test "the slowest steps are unconfirmed if a missing worker could have run a slo
     Draft { estimate: 1, inputs: [], bursts: [gather] },
   ]
 
-  expect Report(World { revision: :increments, drafts, lost: [1] }.capture(), 10).slowest() == """
+  expect Analysis(World { revision: :increments, drafts, lost: [1] }.capture(), 10).slowest() == """
     Time over all workers: >=0.900 ms
     Own ms    Share  Slowest steps (unconfirmed)
      0.900  ~100.0%  #1 Append
@@ -113,7 +89,7 @@ test "a step is labeled as shared if it's used more than once" {
   uses = each(1..=4)
   scan = Draft { estimate: 1, inputs: [], bursts: [] }
   drafts: List<Draft> = [scan, Draft { ..scan, inputs: List.filled(uses, u8(0)) }]
-  tree = Report(World { revision: :increments, drafts, lost: [] }.capture(), 10).tree()
+  tree = Analysis(World { revision: :increments, drafts, lost: [] }.capture(), 10).tree()
   expect tree.contains(
     if uses == 1 { "#0 Append\n" } else { "#0 Append (shared, used {uses} times)\n" }
   )
@@ -122,7 +98,7 @@ test "a step is labeled as shared if it's used more than once" {
 test "the warning names every missing worker, in rising order" {
   var seen = samples.refunds(:increments)
   seen.sections.retain((worker, _) => worker == 2)
-  expect Report(seen, 10).warning().starts_with("No section from workers 0, 1, 3: ")
+  expect Analysis(seen, 10).warning().starts_with("No section from workers 0, 1, 3: ")
 }
 
 test "the printed total has all the time that was seen, and is marked if any was lost" (
@@ -135,7 +111,7 @@ test "the printed total has all the time that was seen, and is marked if any was
   }
 
   expected = "{mark}{micros / 1000}.{(micros % 1000).zero_pad(3)}"
-  printed = Report(world.capture(), 10)
+  printed = Analysis(world.capture(), 10)
   expect printed.slowest().replace(",", "").starts_with("Time over all workers: {expected} ms\n")
   expect printed.tree().replace(",", "").lines()[1].words().first() == expected
 }
@@ -157,7 +133,7 @@ fn expect_honest_line(printed: Str, truth: Str) {
   for at, word in words { expect is_honest(word, true_words[at]) }
 }
 
-fn expect_honest_tree(seen: Report, whole: Report) {
+fn expect_honest_tree(seen: Analysis, whole: Analysis) {
   (tree, true_tree) = (seen.tree(), whole.tree())
   (rows, true_rows) = (tree.lines(), true_tree.lines())
   for at, line in outline.lines(seen.capture.plan) {
@@ -170,7 +146,7 @@ fn expect_honest_tree(seen: Report, whole: Report) {
   }
 }
 
-fn expect_honest_slowest(seen: Report, whole: Report) {
+fn expect_honest_slowest(seen: Analysis, whole: Analysis) {
   (printed, truth) = (seen.slowest(), whole.slowest())
   expect_honest_line(printed.lines()[0], truth.lines()[0])
   if printed.contains("Slowest steps") and not printed.contains("(unconfirmed)") {
@@ -187,7 +163,7 @@ fn expect_honest_slowest(seen: Report, whole: Report) {
   }
 }
 
-fn expect_honest_estimates(seen: Report, whole: Report) {
+fn expect_honest_estimates(seen: Analysis, whole: Analysis) {
   truth = whole.bad_estimates()
   for line in seen.bad_estimates().lines() {
     if line.starts_with("  #") and not line.contains("(unconfirmed)") {
@@ -204,8 +180,8 @@ fn expect_honest_estimates(seen: Report, whole: Report) {
 
 // This uses no model. It sets what's printed beside what would be if no section had been lost.
 fn expect_honest(world: World, factor: Factor) {
-  whole = Report(World { ..world, lost: [] }.capture(), factor)
-  seen = Report(world.capture(), factor)
+  whole = Analysis(World { ..world, lost: [] }.capture(), factor)
+  seen = Analysis(world.capture(), factor)
   expect_honest_tree(seen, whole)
   expect_honest_slowest(seen, whole)
   expect_honest_estimates(seen, whole)
