@@ -1,14 +1,10 @@
 // The text that's printed about one capture.
-import unicode
 import ./capture { Capture }
 import ./estimates { Factor, Finding }
 import ./figures
 import ./labels
-import ./outline
 import ./plan { StepId }
 import ./profile { Profile, Total }
-
-const slowest_shown = 5
 
 pub type Analysis {
   pub readonly capture: Capture,
@@ -36,8 +32,6 @@ pub fn Analysis.new(take capture: Capture, factor: Factor) -> Analysis {
   findings = estimates.find(capture.plan, times.own, factor)
   Analysis { capture, profile: times, factor, findings }
 }
-
-pub fn Analysis.annotated_plan(self) -> Text { "{@summary()}{@warning()}\n{@tree()}\n{@slowest()}" }
 
 pub fn Analysis.bad_estimates(self) -> Text {
   paragraphs = @paragraphs(id => {
@@ -117,85 +111,7 @@ fn Analysis.missing_sections(self) -> Text {
   "No section from {noun} {missing.join(", ")}: >= marks a lower bound, and ~ could go either way.\n"
 }
 
-fn Analysis.tree(self) -> Text {
-  uses = @capture.plan.use_counts()
-  var rows: List<List<Text>> = [
-    ["Total ms", "Own ms", "Rows", "Execs", "Rows/exec", "Estimate", "Step"],
-  ]
-  for line in outline.lines(@capture.plan) {
-    id = line.id
-    if line.is_reference {
-      note = "#{id} (shared, counted under #{@capture.plan.owners[id]})"
-      rows.push(["", "", "", "", "", "", line.branch + note])
-      continue
-    }
-
-    var step = line.branch + labels.numbered(@capture, id)
-    if uses[id] > 1 { step += " (shared, used {uses[id]} times)" }
-    if @verdict(id) is some(verdict) {
-      step += if @findings[id].is_earliest() { "  !! {verdict}" } else { "  ! {verdict}" }
-    }
-
-    rows.push(@row(id, step))
-  }
-
-  table = unicode.format_table(rows, List.filled(6, unicode.Align.right))
-  if @findings.all(finding => finding.miss is none) { return table }
-  table + "\n!! is an earliest bad estimate, and ! is one that has another beneath it.\n"
-}
-
-fn Analysis.row(self, id: StepId, take step: Text) -> List<Text> {
-  require id < @capture.plan.steps.size
-
-  // A step's own figures are marked exactly when a worker that was given it is missing.
-  spec has_gap = @capture.plan.steps[id].workers.any(worker => not @capture.sections.has(worker))
-  claim result.size == 7
-  claim result[0].starts_with(">=") == @profile.totals[id].is_partial
-  claim every column in 1..=3 { result[column].starts_with(">=") == has_gap }
-  claim (result[4].starts_with("~") or result[4] == "?") == has_gap
-
-  (own, total) = (@profile.own[id], @profile.totals[id])
-  [
-    figures.milliseconds(total.micros, total.is_partial),
-    figures.milliseconds(own.counters.micros, own.is_partial),
-    figures.count(u64(own.counters.rows), own.is_partial),
-    figures.count(own.executions(), own.is_partial),
-    figures.rows_per_execution(own),
-    @capture.plan.steps[id].estimate.with_commas(),
-    step,
-  ]
-}
-
 pub fn Analysis.total(self) -> Total { @profile.totals[@capture.plan.root()] }
-
-fn Analysis.slowest(self) -> Text {
-  whole = @total()
-  heading = "Time over all workers: {figures.milliseconds(whole.micros, whole.is_partial)} ms\n"
-  if whole.micros == 0 { return heading }
-
-  var timed = List<StepId>()
-  for id, own in @profile.own {
-    if own.counters.micros > 0 { timed.push(id) }
-  }
-
-  timed.sort_by_int(id => -@profile.own[id].counters.micros)
-
-  // A missing worker could have spent any time in its steps, so any of them could be the slowest.
-  var rows: List<List<Text>> = [
-    ["Own ms", "Share", figures.mark_unconfirmed("Slowest steps", whole.is_partial)],
-  ]
-  for id in timed.first_items(slowest_shown) {
-    own = @profile.own[id]
-    micros = own.counters.micros
-    rows.push([
-      figures.milliseconds(micros, own.is_partial),
-      figures.share(micros, whole),
-      labels.numbered(@capture, id),
-    ])
-  }
-
-  heading + unicode.format_table(rows, [:right, :right])
-}
 
 // Words a step's bad estimate, as in `~40x too low (unconfirmed)`.
 pub fn Analysis.verdict(self, id: StepId) -> Text? {

@@ -1,5 +1,6 @@
 // The text that `compare` prints.
 import unicode
+import ./analysis { Analysis }
 import ./changes { Line, Side }
 import ./counters { Count }
 import ./figures
@@ -7,7 +8,6 @@ import ./labels
 import ./likeness
 import ./pairing { Pairing }
 import ./plan { StepId }
-import ./analysis { Analysis }
 
 pub type Comparison { before: Analysis, after: Analysis, pairs: Pairing, lines: List<Line> }
   claim @pairs.now.size == @before.capture.plan.steps.size

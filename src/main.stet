@@ -4,14 +4,15 @@ must only panic explicitly
 import cli
 import io
 import system
+import ./analysis { Analysis }
 import ./capture { Capture }
 import ./comparison { Comparison }
 import ./counters { BadReadings, Count, Revision }
 import ./estimates { Factor }
 import ./plan { WorkerId }
+import ./plan_report
 import ./profile
 import ./redact
-import ./analysis { Analysis }
 import ./samples
 import ./wire
 
@@ -137,7 +138,7 @@ fn run(command: Command) {
 
   match command {
     :sample(options) => save(sample(options), options.out)
-    :show(file, options) => print(analyze(file, options.factor).annotated_plan())
+    :show(file, options) => print(plan_report.text(analyze(file, options.factor)))
     :estimates(file, options) => print(analyze(file, options.factor).bad_estimates())
     :compare(before, after, options, CompareOptions { min_ms }) =>
       print(compare(before, after, options.factor).text(min_ms))

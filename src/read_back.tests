@@ -1,9 +1,10 @@
 // Reads the names back out of both reports, as someone would who knows only README.md and NOTES.md.
+import ./analysis { Analysis }
 import ./capture { Capture }
 import ./model { Model }
 import ./names { Kind, Name }
 import ./plan { Plan, Step }
-import ./analysis { Analysis }
+import ./plan_report
 import ./worlds
 
 // All that a reader can tell of a name.
@@ -81,8 +82,8 @@ fn expect_to_read_back(pool: [Name], seed: Int) {
   nameless = model.world.capture()
   steps =
     nameless.plan.steps.map(step => Step { ..step, names: List.filled_by(pool.size, id => id) })
-  printed = Analysis(Capture { ..nameless, names: pool, plan: Plan(steps) }, 10)
-  expect without_names(printed.annotated_plan() + printed.bad_estimates(), pool)
+  named = Analysis(Capture { ..nameless, names: pool, plan: Plan(steps) }, 10)
+  expect without_names(plan_report.text(named) + named.bad_estimates(), pool)
     == (model.annotated_plan() + model.bad_estimates()).replace("Append", "Append []")
 }
 
