@@ -6,8 +6,10 @@ import ./counters { Count }
 import ./figures
 import ./labels
 import ./likeness
+import ./overview
 import ./pairing { Pairing }
 import ./plan { StepId }
+import ./verdicts
 
 pub type Comparison { before: Analysis, after: Analysis, pairs: Pairing, lines: List<Line> }
   claim @pairs.now.size == @before.capture.plan.steps.size
@@ -45,7 +47,7 @@ pub fn Comparison.text(self, min_ms: Count) -> Text {
 }
 
 fn about(title: Str, side: Analysis) -> Text {
-  text = side.summary() + side.warning()
+  text = overview.summary(side.capture) + overview.warning(side)
   text.lines().map(line => titled(title, "{line}\n")).join("")
 }
 
@@ -123,7 +125,7 @@ fn cells(side: Analysis, step: StepId?) -> Cells {
 }
 
 fn Comparison.bad_estimates(self) -> Text {
-  paragraphs = @after.paragraphs(id => "; before: {@earlier_verdict(id)}")
+  paragraphs = verdicts.paragraphs(@after, id => "; before: {@earlier_verdict(id)}")
   paragraphs.map(paragraph => titled("After", paragraph)).join("\n")
 }
 
@@ -131,6 +133,6 @@ fn Comparison.earlier_verdict(self, id: StepId) -> Text {
   require id < @after.capture.plan.steps.size
 
   partner = @pairs.was[id] else return "no such step"
-  @before.verdict(partner)
+  verdicts.on_step(@before, partner)
     else figures.mark_unconfirmed("not flagged", @before.findings[partner].is_unconfirmed)
 }

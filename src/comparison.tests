@@ -1,5 +1,6 @@
 import ./capture { Capture }
 import ./comparison_model
+import ./estimates_report
 import ./queries { Query }
 import ./redact
 import ./samples
@@ -146,7 +147,7 @@ test "compare names just the bad estimates that estimates finds in AFTER, whatev
   min_ms = each(0, Int.max_value())
   for seed in 0..300 {
     (before, after) = queries.mixed(seed)
-    found = Analysis(after.capture(), 10).bad_estimates()
+    found = estimates_report.text(Analysis(after.capture(), 10))
     printed = compared(before.capture(), after.capture(), min_ms: min_ms)
     named = printed.lines().filter(line => line.contains("; before: "))
     expect named.map(line => "{line.cut(';').0}")

@@ -9,6 +9,7 @@ import ./capture { Capture }
 import ./comparison { Comparison }
 import ./counters { BadReadings, Count, Revision }
 import ./estimates { Factor }
+import ./estimates_report
 import ./plan { WorkerId }
 import ./plan_report
 import ./profile
@@ -139,7 +140,7 @@ fn run(command: Command) {
   match command {
     :sample(options) => save(sample(options), options.out)
     :show(file, options) => print(plan_report.text(analyze(file, options.factor)))
-    :estimates(file, options) => print(analyze(file, options.factor).bad_estimates())
+    :estimates(file, options) => print(estimates_report.text(analyze(file, options.factor)))
     :compare(before, after, options, CompareOptions { min_ms }) =>
       print(compare(before, after, options.factor).text(min_ms))
     :redact(file, options) => save(redacted(file, options.like), options.out)

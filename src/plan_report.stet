@@ -4,12 +4,15 @@ import ./analysis { Analysis }
 import ./figures
 import ./labels
 import ./outline
+import ./overview
 import ./plan { StepId }
+import ./verdicts
 
 const slowest_shown = 5
 
 pub fn text(analysis: Analysis) -> Text {
-  "{analysis.summary()}{analysis.warning()}\n{tree(analysis)}\n{slowest(analysis)}"
+  top = overview.summary(analysis.capture) + overview.warning(analysis)
+  "{top}\n{tree(analysis)}\n{slowest(analysis)}"
 }
 
 fn tree(analysis: Analysis) -> Text {
@@ -27,7 +30,7 @@ fn tree(analysis: Analysis) -> Text {
 
     var step = line.branch + labels.numbered(analysis.capture, id)
     if uses[id] > 1 { step += " (shared, used {uses[id]} times)" }
-    if analysis.verdict(id) is some(verdict) {
+    if verdicts.on_step(analysis, id) is some(verdict) {
       step += if analysis.findings[id].is_earliest() { "  !! {verdict}" } else { "  ! {verdict}" }
     }
 

@@ -90,6 +90,8 @@ pub fn expect_honest_line(printed: Str, truth: Str) {
   for at, word in words { expect is_honest(word, true_words[at]) }
 }
 
+// In these two, `seen` is `whole` with some sections lost. reports.tests calls them on drawn
+// captures.
 pub fn expect_honest_tree(seen: Analysis, whole: Analysis) {
   (printed, truth) = (tree(seen), tree(whole))
   (rows, true_rows) = (printed.lines(), truth.lines())

@@ -1,6 +1,7 @@
 // Reads the names back out of both reports, as someone would who knows only README.md and NOTES.md.
 import ./analysis { Analysis }
 import ./capture { Capture }
+import ./estimates_report
 import ./model { Model }
 import ./names { Kind, Name }
 import ./plan { Plan, Step }
@@ -83,7 +84,7 @@ fn expect_to_read_back(pool: [Name], seed: Int) {
   steps =
     nameless.plan.steps.map(step => Step { ..step, names: List.filled_by(pool.size, id => id) })
   named = Analysis(Capture { ..nameless, names: pool, plan: Plan(steps) }, 10)
-  expect without_names(plan_report.text(named) + named.bad_estimates(), pool)
+  expect without_names(plan_report.text(named) + estimates_report.text(named), pool)
     == (model.annotated_plan() + model.bad_estimates()).replace("Append", "Append []")
 }
 

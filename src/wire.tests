@@ -1,5 +1,6 @@
 import codec
 import ./analysis { Analysis }
+import ./estimates_report
 import ./plan_report
 import ./redact
 import ./samples
@@ -242,6 +243,6 @@ test "damage behind a correct checksum is refused or reported on, and never pani
     damaged[Int(at) % damaged.size] = byte
     file = Bodies { pool: parts[0], steps: parts[1], workers: [parts[2]] }.file()
     found = Analysis(decode(file), 10) catch _ { return }
-    expect not plan_report.text(found).is_empty() and not found.bad_estimates().is_empty()
+    expect not plan_report.text(found).is_empty() and not estimates_report.text(found).is_empty()
   }
 }

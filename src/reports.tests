@@ -1,5 +1,9 @@
+// What has to hold of both `show` and `estimates`, mostly on drawn captures.
+import ./analysis { Analysis }
+import ./estimates { Factor }
+import ./estimates_report
 import ./model { Model }
-import ./plan_report { expect_honest_line }
+import ./plan_report
 import ./samples
 import ./worlds { Worker, World }
 
@@ -7,7 +11,7 @@ test "neither report prints a name's escape codes, or the whole of a long one" {
   var hostile = samples.refunds(:increments)
   for edit name in hostile.names { name.text = "\u{1b}[2J\n" + "x".repeat(200) }
   analysis = Analysis(hostile, 10)
-  text = each(plan_report.text(analysis), analysis.bad_estimates())
+  text = each(plan_report.text(analysis), estimates_report.text(analysis))
   expect text.contains("#7 Scan [\"\u{fffd}[2J\u{fffd}{"x".repeat(123)}…\"]")
   expect not text.contains("\u{1b}") and not text.contains("x".repeat(124))
 }
@@ -15,7 +19,7 @@ test "neither report prints a name's escape codes, or the whole of a long one" {
 fn expect_as_modeled(world: World, factor: Factor) {
   analysis = Analysis(world.capture(), factor)
   expect plan_report.text(analysis) == Model { world, factor }.annotated_plan()
-  expect analysis.bad_estimates() == Model { world, factor }.bad_estimates()
+  expect estimates_report.text(analysis) == Model { world, factor }.bad_estimates()
 }
 
 test "both reports match a slow model, to the letter" (world: World, extra: u8) {
@@ -39,34 +43,13 @@ test "both reports match the model when steps give less than a row for each exec
   }
 }
 
-test "the warning names every missing worker, in rising order" {
-  var seen = samples.refunds(:increments)
-  seen.sections.retain((worker, _) => worker == 2)
-  expect Analysis(seen, 10).warning().starts_with("No section from workers 0, 1, 3: ")
-}
-
-fn expect_honest_estimates(seen: Analysis, whole: Analysis) {
-  truth = whole.bad_estimates()
-  for line in seen.bad_estimates().lines() {
-    if line.starts_with("  #") and not line.contains("(unconfirmed)") {
-      expect truth.lines().has(line)
-    }
-
-    if line.starts_with("No estimate") and not line.ends_with("for the workers that reported.") {
-      expect truth.lines().has(line)
-    }
-  }
-
-  for id in 0..seen.findings.size { expect_honest_line(seen.evidence(id), whole.evidence(id)) }
-}
-
 // This uses no model. It sets what's printed beside what would be if no section had been lost.
 fn expect_honest(world: World, factor: Factor) {
   whole = Analysis(World { ..world, lost: [] }.capture(), factor)
   seen = Analysis(world.capture(), factor)
   plan_report.expect_honest_tree(seen, whole)
   plan_report.expect_honest_slowest(seen, whole)
-  expect_honest_estimates(seen, whole)
+  estimates_report.expect_honest_estimates(seen, whole)
 }
 
 test "a missing worker changes no printed figure, rank or verdict that isn't marked" (
