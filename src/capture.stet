@@ -1,4 +1,10 @@
 // What a capture holds, and how its workers' counters are combined.
+//
+// Three words describe a query that didn't run to its end, here and everywhere else:
+// - A worker is *interrupted* in a step if it gave rows or took time there, but finished no
+//   execution. A step is interrupted if any of its workers is.
+// - An interrupted worker has one *unfinished* execution if it gave rows, and otherwise none.
+// - The query was *stopped* if any of its steps is interrupted.
 import ./counters { Counter, Counters, Revision }
 import ./names { Name }
 import ./plan { NameId, Plan, StepId, WorkerId }
@@ -38,27 +44,31 @@ pub spec fn Capture.recorded(self, worker: WorkerId, id: StepId, counter: Counte
 }
 
 // Executions are counted as they end, so rows without any came from one that never finished.
-pub spec fn Capture.left_unfinished(self, worker: WorkerId, id: StepId) -> Bool {
+pub spec fn Capture.worker_has_unfinished_execution(self, worker: WorkerId, id: StepId) -> Bool {
   @recorded(worker, id, :rows) > 0 and @recorded(worker, id, :executions) == 0
 }
 
-// Some worker began the step and finished no execution. Time alone shows that, though only rows
-// count as an unfinished execution.
-pub spec fn Capture.is_interrupted(self, id: StepId) -> Bool {
-  step = @plan.steps.get(id) else return false
-  step.workers.any(worker => @was_cut_off(worker, id))
+// The worker adds to the step's count of executions, finished or not. Time alone adds none.
+pub spec fn Capture.worker_has_execution(self, worker: WorkerId, id: StepId) -> Bool {
+  @recorded(worker, id, :rows) > 0 or @recorded(worker, id, :executions) > 0
 }
 
-spec fn Capture.was_cut_off(self, worker: WorkerId, id: StepId) -> Bool {
+spec fn Capture.worker_is_interrupted(self, worker: WorkerId, id: StepId) -> Bool {
   @recorded(worker, id, :executions) == 0
     and (@recorded(worker, id, :rows) > 0 or @recorded(worker, id, :micros) > 0)
+}
+
+pub spec fn Capture.step_is_interrupted(self, id: StepId) -> Bool {
+  step = @plan.steps.get(id) else return false
+  step.workers.any(worker => @worker_is_interrupted(worker, id))
 }
 
 pub spec fn Capture.is_work_of(self, id: StepId, work: Work) -> Bool {
   step = @plan.steps.get(id) else return false
   work.is_partial == step.workers.any(worker => not @sections.has(worker))
-    and work.unfinished == step.workers.count(worker => @left_unfinished(worker, id))
-    and work.is_interrupted == @is_interrupted(id)
+    and work.unfinished
+      == step.workers.count(worker => @worker_has_unfinished_execution(worker, id))
+    and work.is_interrupted == @step_is_interrupted(id)
     and every counter: Counter {
       work.counters.value(counter) == step.workers.sum(worker => @recorded(worker, id, counter))
     }
@@ -89,8 +99,8 @@ pub fn Capture.work(self, id: StepId) -> Work {
       total.value(counter) == workers[..at].sum(done => @recorded(done, id, counter))
     }
 
-    invariant unfinished == workers[..at].count(done => @left_unfinished(done, id))
-    invariant is_interrupted == workers[..at].any(done => @was_cut_off(done, id))
+    invariant unfinished == workers[..at].count(done => @worker_has_unfinished_execution(done, id))
+    invariant is_interrupted == workers[..at].any(done => @worker_is_interrupted(done, id))
 
     section = @sections.get(worker) else continue
     readings = section.readings.get(id) else continue

@@ -13,15 +13,15 @@ pub data Miss { direction: Direction, times: i128 }  // `times` is rounded down
 // Compares an estimate with the actual rows per execution. So that none is called infinitely wrong,
 // an estimate of 0 counts as 1, and a step with no rows is judged as if it gave one in all.
 pub fn judge(estimate: Count, actual: Work, factor: Factor) -> Miss? {
-  spec promised = max(estimate, 1) * actual.executions()
-  spec delivered = max(actual.counters.rows, 1)
-  claim (result?.direction == :low) == (actual.executions() > 0 and delivered >= factor * promised)
+  spec expected = max(estimate, 1) * actual.executions()
+  spec found = max(actual.counters.rows, 1)
+  claim (result?.direction == :low) == (actual.executions() > 0 and found >= factor * expected)
   claim (result?.direction == :high)
-    == (estimate >= 2 and not actual.is_interrupted and promised >= factor * delivered)
+    == (estimate >= 2 and not actual.is_interrupted and expected >= factor * found)
   claim if result is some(miss) {
     match miss.direction {
-      :low => miss.times == delivered / promised
-      :high => miss.times == promised / delivered
+      :low => miss.times == found / expected
+      :high => miss.times == expected / found
     }
   }
 
@@ -131,7 +131,7 @@ fn earliest_beneath(step: Step, findings: [Finding]) -> StepId? {
 }
 
 // A step's verdict is true to what each of its workers recorded, whether or not they finished.
-pub proof fn stopped_steps_are_judged_fairly(
+pub proof fn verdict_is_true_to_each_worker(
   capture: Capture,
   own: [Work],
   factor: Factor,
@@ -144,10 +144,12 @@ pub proof fn stopped_steps_are_judged_fairly(
   spec far_more = factor * max(step.estimate, 1)
   spec direction = find(capture.plan, own, factor)[id].miss?.direction
 
-  // If every worker that ran the step gave far more rows than estimated, the step is found.
-  claim if step.workers.any(worker => has_run(capture, worker, id))
+  // If every worker with an execution gave far more rows than estimated, the step is found.
+  claim if step.workers.any(worker => capture.worker_has_execution(worker, id))
       and every worker in step.workers {
-        if has_run(capture, worker, id) { averages_at_least(capture, worker, id, far_more) }
+        if capture.worker_has_execution(worker, id) {
+          averages_at_least(capture, worker, id, far_more)
+        }
       } {
     direction == :low
   }
@@ -157,8 +159,8 @@ pub proof fn stopped_steps_are_judged_fairly(
     any worker in step.workers { averages_at_least(capture, worker, id, far_more) }
   }
 
-  // A worker that was cut off might still have given the rows, even if it had given none yet.
-  claim if capture.is_interrupted(id) { direction != :high }
+  // An interrupted worker might still have given the rows, even if it had given none yet.
+  claim if capture.step_is_interrupted(id) { direction != :high }
 
   average_is_among_workers(capture, step.workers, id, far_more)
 }
@@ -169,10 +171,10 @@ proof fn average_is_among_workers(capture: Capture, workers: [WorkerId], id: Ste
 
   spec given = workers.sum(worker => capture.recorded(worker, id, :rows))
   spec executions = workers.sum(worker => capture.recorded(worker, id, :executions))
-    + workers.count(worker => capture.left_unfinished(worker, id))
-  claim (executions > 0) == workers.any(worker => has_run(capture, worker, id))
+    + workers.count(worker => capture.worker_has_unfinished_execution(worker, id))
+  claim (executions > 0) == workers.any(worker => capture.worker_has_execution(worker, id))
   claim given >= rows * executions or any worker in workers {
-    has_run(capture, worker, id) and not averages_at_least(capture, worker, id, rows)
+    capture.worker_has_execution(worker, id) and not averages_at_least(capture, worker, id, rows)
   }
 
   claim given < rows * executions
@@ -182,10 +184,6 @@ proof fn average_is_among_workers(capture: Capture, workers: [WorkerId], id: Ste
   if workers.size > 0 {
     average_is_among_workers(capture, workers[..workers.size - 1], id, rows)
   }
-}
-
-spec fn has_run(capture: Capture, worker: WorkerId, id: StepId) -> Bool {
-  capture.recorded(worker, id, :rows) > 0 or capture.recorded(worker, id, :executions) > 0
 }
 
 // The worker gave this many rows, and this many for each execution that it finished.

@@ -11,7 +11,7 @@ pub fn summary(capture: Capture) -> Text {
 // The lines that every report has near its top, if the capture isn't the whole of a finished run.
 pub fn warning(analysis: Analysis) -> Text {
   claim result.ends_with("Stopped early, so its times are those so far.\n")
-    == any id in 0..analysis.capture.plan.steps.size { analysis.capture.is_interrupted(id) }
+    == any id in 0..analysis.capture.plan.steps.size { analysis.capture.step_is_interrupted(id) }
 
   var text = missing_sections(analysis.capture)
   if analysis.profile.own.any(work => work.is_interrupted) {
