@@ -93,6 +93,18 @@ fn is_unchanged(before: Side, was: StepId, after: Side, now: StepId) -> Bool {
     and before.looks[was].values == after.looks[now].values
 }
 
+// The number of lines for a pair, or for a step that has no partner: one, unless it's unchanged.
+spec fn lines_due(before: Side, was: StepId?, after: Side, now: StepId?) -> Int {
+  require before.covers(was), after.covers(now)
+
+  (some(earlier), some(later)) = (was, now) else return 1
+  if is_unchanged(before, earlier, after, later) { 0 } else { 1 }
+}
+
+spec fn time_of(own: [Work]) -> Int { own.sum(work => work.counters.micros) }
+spec fn net_change(lines: [Line]) -> Int { lines.sum(one => one.change.micros) }
+spec fn increases(lines: [Line]) -> Int { lines.sum(one => max(one.change.micros, 0)) }
+
 // The lines to print, with the largest increase first.
 pub fn listed(before: Side, after: Side, pairs: Pairing) -> List<Line> {
   require pairs.now.size == before.own.size, pairs.was.size == after.own.size
@@ -102,14 +114,12 @@ pub fn listed(before: Side, after: Side, pairs: Pairing) -> List<Line> {
   }
 
   // Each step is on exactly one line, unless nothing about it has changed.
-  claim every now, partner in pairs.was {
-    result.count(one => one.now == now)
-      == if partner is some(was) and is_unchanged(before, was, after, now) { 0 } else { 1 }
+  claim every now, was in pairs.was {
+    result.count(one => one.now == now) == lines_due(before, was, after, now)
   }
 
-  claim every was, partner in pairs.now {
-    result.count(one => one.was == was)
-      == if partner is some(now) and is_unchanged(before, was, after, now) { 0 } else { 1 }
+  claim every was, now in pairs.now {
+    result.count(one => one.was == was) == lines_due(before, was, after, now)
   }
 
   // A step whose time a missing worker could alter is never left out.
@@ -122,89 +132,89 @@ pub fn listed(before: Side, after: Side, pairs: Pairing) -> List<Line> {
   }
 
   // No time is lost or counted twice.
-  claim result.sum(one => one.change.micros)
-    == after.own.sum(work => work.counters.micros) - before.own.sum(work => work.counters.micros)
-  claim increases(result) <= after.own.sum(work => work.counters.micros)
+  claim net_change(result) == time_of(after.own) - time_of(before.own)
+  claim increases(result) <= time_of(after.own)
   claim every at in 1..result.size { result[at - 1].change.micros >= result[at].change.micros }
 
   // The sort is stable, so this is the order of ties.
+  var lines = lines_in_after(before, after, pairs)
+  lines.append(lines_only_in_before(before, after, pairs))
+  lines.sort_by_int(one => -one.change.micros)
+  lines
+}
+
+// The lines of AFTER's steps, paired or not, in the order of their numbers.
+fn lines_in_after(before: Side, after: Side, pairs: Pairing) -> List<Line> {
+  require pairs.now.size == before.own.size, pairs.was.size == after.own.size
+
   var lines = List<Line>()
   for now, was in pairs.was {
-    invariant increases(lines) <= after.own[..now].sum(work => work.counters.micros)
-    invariant lines.sum(one => one.change.micros)
-      == after.own[..now].sum(work => work.counters.micros) - counted(before.own, pairs, now, 0)
+    invariant increases(lines) <= time_of(after.own[..now])
+    invariant net_change(lines)
+      == time_of(after.own[..now]) - time_of_partners(before.own, pairs, of_first: now)
     invariant every id, partner in pairs.was {
       lines.count(one => one.now == id)
-        == if id >= now or (partner is some(other) and is_unchanged(before, other, after, id)) {
-          0
-        } else {
-          1
-        }
+        == if id < now { lines_due(before, partner, after, id) } else { 0 }
     }
 
     invariant every id, partner in pairs.now {
+      is_done = partner is some(other) and other < now
       lines.count(one => one.was == id)
-        == if partner is some(other)
-            and other < now
-            and not is_unchanged(before, id, after, other) {
-              1
-            } else {
-              0
-            }
+        == if is_done { lines_due(before, id, after, partner) } else { 0 }
     }
 
-    proof count_next_pair(before.own, pairs, now)
+    proof add_next_partner(before.own, pairs, now)
     if was is some(partner) and is_unchanged(before, partner, after, now) { continue }
     lines.push(line(before, was, after, now))
   }
 
-  for was, now in pairs.now {
-    invariant increases(lines) <= after.own.sum(work => work.counters.micros)
-    invariant lines.sum(one => one.change.micros)
-      == after.own.sum(work => work.counters.micros)
-        - counted(before.own, pairs, pairs.was.size, was)
-    invariant every id, partner in pairs.was {
-      lines.count(one => one.now == id)
-        == if partner is some(other) and is_unchanged(before, other, after, id) { 0 } else { 1 }
-    }
+  lines
+}
 
+// The lines of BEFORE's steps that have no partner, in the order of their numbers.
+fn lines_only_in_before(before: Side, after: Side, pairs: Pairing) -> List<Line> {
+  require pairs.now.size == before.own.size
+
+  var lines = List<Line>()
+  for was, now in pairs.now {
+    invariant net_change(lines)
+      == time_of_partners(before.own[..was], pairs, of_first: pairs.was.size)
+        - time_of(before.own[..was])
     invariant every id, partner in pairs.now {
-      lines.count(one => one.was == id) == match partner {
-        some(other) => if is_unchanged(before, id, after, other) { 0 } else { 1 }
-        none => if id < was { 1 } else { 0 }
-      }
+      lines.count(one => one.was == id) == if id < was and partner is none { 1 } else { 0 }
     }
 
     if now is none { lines.push(line(before, was, after, none)) }
   }
 
-  lines.sort_by_int(one => -one.change.micros)
   lines
 }
 
-// The time of BEFORE's steps whose partner is below `paired`, or that have none and are below
-// `lone`.
-spec fn counted(own: [Work], pairs: Pairing, paired: Int, lone: Int) -> Int {
+// Of BEFORE's steps in `own`, the time of those that are partners of AFTER's first so many.
+spec fn time_of_partners(own: [Work], pairs: Pairing, of_first: Int) -> Int {
   require own.size <= pairs.now.size
 
   if own.size == 0 { return 0 }
   id = own.size - 1
-  is_counted = if pairs.now[id] is some(now) { now < paired } else { id < lone }
-  counted(own[..id], pairs, paired, lone) + if is_counted { own[id].counters.micros } else { 0 }
+  is_counted = pairs.now[id] is some(now) and now < of_first
+  time_of_partners(own[..id], pairs, of_first)
+    + if is_counted { own[id].counters.micros } else { 0 }
 }
 
-proof fn count_next_pair(own: [Work], pairs: Pairing, now: Int) {
+proof fn add_next_partner(own: [Work], pairs: Pairing, now: Int) {
   require own.size <= pairs.now.size, 0 <= now < pairs.was.size
-  claim counted(own, pairs, now + 1, 0)
-    == counted(own, pairs, now, 0)
+  claim time_of_partners(own, pairs, of_first: now + 1)
+    == time_of_partners(own, pairs, of_first: now)
       + if pairs.was[now] is some(was) and was < own.size { own[was].counters.micros } else { 0 }
 
-  if own.size > 0 { count_next_pair(own[..own.size - 1], pairs, now) }
+  if own.size > 0 { add_next_partner(own[..own.size - 1], pairs, now) }
 }
 
 // A marked change is never small, since the true one could be of any size. Values that differ are
 // often the cause of a larger change elsewhere.
 fn Line.is_minor(self, min_ms: Count) -> Bool {
+  // This divides because `min_ms * 1000` could overflow. `must_stay` may multiply, since a spec's
+  // arithmetic is exact.
   @change.micros.abs() / 1000 < min_ms and @change.certainty is :exact and not @values_differ
 }
 
@@ -215,11 +225,9 @@ spec fn Line.must_stay(self, min_ms: Int) -> Bool {
     or @values_differ
 }
 
-spec fn increases(lines: [Line]) -> Int { lines.sum(one => max(one.change.micros, 0)) }
-
 // Neither the increases alone nor the decreases alone come to more than a Change can hold.
 pub spec fn any_sum_fits(lines: [Line]) -> Bool {
-  saved = increases(lines) - lines.sum(one => one.change.micros)
+  saved = increases(lines) - net_change(lines)
   increases(lines) <= Int.max_value() and saved <= Int.max_value()
 }
 
@@ -232,8 +240,7 @@ pub fn shortlist(lines: [Line], min_ms: Count) -> Shortlist {
   claim result.lines.size + result.left_out == lines.size
 
   // No time is lost, and the sum needs no mark, since no marked change is in it.
-  claim result.lines.sum(one => one.change.micros) + result.left_out_sum.micros
-    == lines.sum(one => one.change.micros)
+  claim net_change(result.lines) + result.left_out_sum.micros == net_change(lines)
   claim every one in lines {
     if one.change.certainty is not :exact { result.lines.has(one) }
   }
@@ -243,11 +250,8 @@ pub fn shortlist(lines: [Line], min_ms: Count) -> Shortlist {
   var kept = List<Line>(), micros = 0
   for at, one in lines {
     invariant kept == lines[..at].filter(other => other.must_stay(min_ms))
-    invariant kept.sum(other => other.change.micros) + micros
-      == lines[..at].sum(other => other.change.micros)
-    invariant lines[..at].sum(other => other.change.micros) - increases(lines[..at])
-      <= micros
-      <= increases(lines[..at])
+    invariant net_change(kept) + micros == net_change(lines[..at])
+    invariant net_change(lines[..at]) - increases(lines[..at]) <= micros <= increases(lines[..at])
 
     if one.is_minor(min_ms) { micros += one.change.micros } else { kept.push(one) }
   }
