@@ -1,9 +1,5 @@
-import ./counters { Counters }
+import ./fixtures { took }
 import ./likeness { Head }
-
-fn took(micros: Int, executions: Int = 1, is_partial: Bool = false) -> Work {
-  Work { counters: Counters { micros, executions }, is_partial }
-}
 
 // Each step is given as a number that it shares with any that are alike, and its work.
 fn lines_for(before: [(Int, Work)], after: [(Int, Work)]) -> List<Line> {

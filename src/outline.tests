@@ -1,3 +1,4 @@
+import ./fixtures { reader_of }
 import ./plan { Step }
 import ./worlds { World }
 
@@ -10,14 +11,12 @@ test "each step is written out once, and each other use is a reference" (world: 
   }
 }
 
-fn reading(inputs: [StepId]) -> Step { Step { operator: :append, estimate: 1, inputs } }
-
 fn drawing(graph: Plan) -> List<Text> {
   lines(graph).map(line => "{line.branch}{line.id}" + if line.is_reference { " again" } else { "" })
 }
 
 test "a shared step is written out under its owner, even if another reader is printed first" {
-  expect drawing(Plan([reading([]), reading([0]), reading([0]), reading([2, 1])])) == [
+  expect drawing(Plan([reader_of([]), reader_of([0]), reader_of([0]), reader_of([2, 1])])) == [
     "3",
     "├─ 2",
     "│  └─ 0 again",
@@ -27,7 +26,7 @@ test "a shared step is written out under its owner, even if another reader is pr
 }
 
 test "a step that's read by its parent and its grandparent is written out under the parent" {
-  expect drawing(Plan([reading([]), reading([0, 0]), reading([0, 1])])) == [
+  expect drawing(Plan([reader_of([]), reader_of([0, 0]), reader_of([0, 1])])) == [
     "2",
     "├─ 0 again",
     "└─ 1",

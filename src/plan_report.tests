@@ -63,7 +63,7 @@ test "the printed total has all the time that was seen, and is marked if any was
 ) {
   var micros = 0, mark = ""
   for id in 0..world.drafts.size {
-    micros += world.seen(id).sum(burst => Int(burst.micros))
+    micros += world.micros(id)
     if world.lost_some_of(id) { mark = ">=" }
   }
 

@@ -1,19 +1,17 @@
 import ./counters { Counters }
+import ./fixtures { reader_of, took }
 import ./plan { Step, StepId }
 import ./samples
 import ./worlds { World }
 
-fn reading(inputs: [StepId]) -> Step { Step { operator: :append, estimate: 1, inputs } }
-fn took(micros: Count) -> Work { Work { counters: Counters { micros }, is_partial: false } }
-
 test "a shared step is counted once, under its first reader" {
-  diamond = Plan([reading([]), reading([0]), reading([0, 0]), reading([1, 2])])
+  diamond = Plan([reader_of([]), reader_of([0]), reader_of([0, 0]), reader_of([1, 2])])
   totals = add_up(diamond, [took(1000), took(100), took(10), took(1)])
   expect totals.map(total => total.micros) == [1000, 1100, 10, 1111]
 }
 
 test "a total that doesn't fit is refused" {
-  expect add_up(Plan([reading([]), reading([0])]), [
+  expect add_up(Plan([reader_of([]), reader_of([0])]), [
     took(Int.max_value()),
     took(1),
   ]) fails :too_large
@@ -37,7 +35,7 @@ test "every step's total matches a slow model" (world: World) {
     var expected = Total { micros: 0, is_partial: false }
     for id in 0..world.drafts.size {
       if not world.is_counted_under(id, top) { continue }
-      expected.micros += world.seen(id).sum(burst => Int(burst.micros))
+      expected.micros += world.micros(id)
       if world.lost_some_of(id) { expected.is_partial = true }
     }
 

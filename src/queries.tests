@@ -44,7 +44,7 @@ fn with_pool(take world: World, take labels: List<Label>, edit rng: random.Rng) 
 pub fn labeled(before: World, after: World, seed: Int) -> (Query, Query) {
   var rng = random.new(seed)
   choices = List.filled_by(1 + rng.below(5), _ => draw_label(edit rng))
-  ours = List.filled_by(12, _ => pick(edit rng, choices))
+  ours = List.filled_by(worlds.max_steps, _ => pick(edit rng, choices))
   theirs = ours.map(label => match rng.below(8) {
     0 => draw_label(edit rng)
     1 => Label { ..label, names: label.names.map(name => of_its_kind(name, edit rng)) }

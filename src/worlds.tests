@@ -4,6 +4,8 @@ import ./capture { Capture, Section }
 import ./counters { Counters, Revision }
 import ./plan { Plan, Step, StepId, WorkerId }
 
+pub const max_steps = 12
+
 pub type Worker = Int where 0 <= it <= 2
 pub data Burst { worker: Worker, rows: u16, executions: u8, micros: u32 }
 
@@ -12,13 +14,13 @@ pub data Draft { estimate: u8, inputs: List<u8>, bursts: List<Burst>, leader: Wo
   where bursts.size <= 6
 
 pub data World { revision: Revision, drafts: List<Draft>, lost: List<Worker> }
-  where 1 <= drafts.size <= 12
+  where 1 <= drafts.size <= max_steps
 
 // A generated world seldom mixes good estimates with bad ones, or whole steps with partial ones,
 // and its times seldom tie. These do.
 pub fn mixed(seed: Int) -> World {
   var rng = random.new(seed)
-  drafts = List.filled_by(1 + rng.below(12), _ => Draft {
+  drafts = List.filled_by(1 + rng.below(max_steps), _ => Draft {
     estimate: pick(edit rng, [0, 2, 20, 20, 20, 20, 20, 20, 200]),
     inputs: List.filled_by(rng.below(4), _ => u8(rng.below(256))),
     bursts: List.filled_by(rng.below(3), _ => Burst {
