@@ -1,6 +1,7 @@
 import ./capture { Capture }
 import ./comparison_model
 import ./estimates_report
+import ./marks { Figure, figure }
 import ./queries { Query }
 import ./redact
 import ./samples
@@ -56,15 +57,6 @@ test "a partner's verdict is given even if its bad estimate wasn't an earliest o
 
 // The rest of these use no model. They read the printed report, and check the rules in NOTES.md.
 
-// A printed change, as its mark and its microseconds.
-data Figure { mark: Text, micros: Int }
-
-fn figure(printed: Str) -> Figure {
-  mark = [">=", "<=", "~"].first_where(known => printed.starts_with(known)) else ""
-  digits = printed.trim_prefix(mark).replace(",", "").replace(".", "")
-  Figure { mark, micros: digits.to_int() else panic("a change should be a number") }
-}
-
 fn total_change(printed: Str) -> Figure {
   figure(printed.split_text(", change ").list()[1].words().list()[0])
 }
@@ -80,7 +72,7 @@ fn listed_changes(printed: Str) -> List<((Text, Text), Figure)> {
 
 fn left_out_micros(printed: Str) -> Int {
   sentence = printed.cut_text("Left out: ").1 else return 0
-  figure(sentence.words().list()[5]).micros
+  figure(sentence.words().list()[5]).number()
 }
 
 test "no step is listed twice, and the changes listed and left out add up to the total's" {
@@ -89,21 +81,12 @@ test "no step is listed twice, and the changes listed and left out add up to the
     (before, after) = queries.mixed(seed)
     printed = compared(before.capture(), after.capture(), min_ms: min_ms)
     lines = listed_changes(printed)
-    expect lines.sum(line => line.1.micros) + left_out_micros(printed)
-      == total_change(printed).micros
+    expect lines.sum(line => line.1.number()) + left_out_micros(printed)
+      == total_change(printed).number()
     for column in [lines.map(line => line.0.0), lines.map(line => line.0.1)] {
       steps = column.filter(cell => cell != "-")
       expect Set.of(steps).size == steps.size
     }
-  }
-}
-
-fn Figure.allows(self, truth: Figure) -> Bool {
-  match @mark {
-    ">=" => truth.micros >= @micros
-    "<=" => truth.micros <= @micros
-    "~" => true
-    else => truth.micros == @micros
   }
 }
 
@@ -123,7 +106,7 @@ test "a missing worker alters no change that isn't marked, and no bound is on th
       (Map.of_pairs(listed_changes(printed)), Map.of_pairs(listed_changes(truth)))
     expect true_lines.all((steps, _) => lines.has(steps))
     for steps, change in lines {
-      expect change.allows(true_lines.get(steps) else Figure { mark: "", micros: 0 })
+      expect change.allows(true_lines.get(steps) else figure("0.000"))
     }
 
     if not printed.contains("Step (unconfirmed)") { expect printed == truth }
@@ -137,7 +120,8 @@ test "whatever the missing workers did, what's left out is truly small and has t
     printed = compared(before.capture(), after.capture(), min_ms: min_ms)
     lines = Map.of_pairs(listed_changes(printed))
     truth = compared(with_every_worker(before), with_every_worker(after))
-    hidden = listed_changes(truth).filter(line => not lines.has(line.0)).map(line => line.1.micros)
+    hidden =
+      listed_changes(truth).filter(line => not lines.has(line.0)).map(line => line.1.number())
     expect hidden.all(micros => micros.abs() < i128(min_ms) * 1000)
     expect hidden.sum() == left_out_micros(printed)
   }

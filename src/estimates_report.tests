@@ -1,4 +1,4 @@
-import ./plan_report { expect_honest_line }
+import ./marks { expect_honest_line }
 
 // `seen` is `whole` with some sections lost. reports.tests calls this on drawn captures.
 pub fn expect_honest_estimates(seen: Analysis, whole: Analysis) {

@@ -1,4 +1,5 @@
 import ./counters { Counters }
+import ./marks { expect_honest_line, is_honest }
 import ./samples
 import ./worlds { Burst, Draft, World }
 
@@ -71,23 +72,6 @@ test "the printed total has all the time that was seen, and is marked if any was
   analysis = Analysis(world.capture(), 10)
   expect slowest(analysis).replace(",", "").starts_with("Time over all workers: {expected} ms\n")
   expect tree(analysis).replace(",", "").lines()[1].words().first() == expected
-}
-
-// Says whether someone who trusts the marks would be right about the true figure.
-fn is_honest(printed: Str, truth: Str) -> Bool {
-  if printed.starts_with("~") or printed == "?" { return true }
-  bound = printed.strip_prefix(">=") else return printed == truth
-  digits_of(bound) <= digits_of(truth)
-}
-
-fn digits_of(figure: Str) -> Int {
-  figure.replace(",", "").replace(".", "").to_int() else panic("a bound should be a plain number")
-}
-
-pub fn expect_honest_line(printed: Str, truth: Str) {
-  (words, true_words) = (printed.words().list(), truth.words().list())
-  expect words.size == true_words.size
-  for at, word in words { expect is_honest(word, true_words[at]) }
 }
 
 // In these two, `seen` is `whole` with some sections lost. reports.tests calls them on drawn
