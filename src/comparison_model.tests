@@ -1,5 +1,5 @@
-// What `compare` should print for two queries, from the tickets that asked for it. Like
-// model.tests, it calls none of the program's code.
+// What `compare` should print for two queries, from README.md and NOTES.md. Like model.tests, it
+// calls none of the program's code.
 import unicode
 import ./model { Model, in_ms }
 import ./names { Name }

@@ -1,5 +1,5 @@
-// What the commands should print for a world, from README.md and NOTES.md. It calls none of the
-// program's code, so that a slip there can't change both.
+// What `show` and `estimates` should print for a world, from README.md and NOTES.md. It calls none
+// of the program's code, so that a slip there can't change both.
 import unicode
 import ./plan { StepId }
 import ./worlds { World }

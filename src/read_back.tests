@@ -1,4 +1,5 @@
-// Reads the names back out of both reports, as someone would who knows only README.md and NOTES.md.
+// Reads the names back out of what `show` and `estimates` print, as someone would who knows only
+// README.md and NOTES.md.
 import ./analysis { Analysis }
 import ./capture { Capture }
 import ./estimates_report

@@ -7,7 +7,7 @@ import ./plan_report
 import ./samples
 import ./worlds { Worker, World }
 
-test "neither report prints a name's escape codes, or the whole of a long one" {
+test "neither show nor estimates prints a name's escape codes, or the whole of a long one" {
   var hostile = samples.refunds(:increments)
   for edit name in hostile.names { name.text = "\u{1b}[2J\n" + "x".repeat(200) }
   analysis = Analysis(hostile, 10)
@@ -22,22 +22,22 @@ fn expect_as_modeled(world: World, factor: Factor) {
   expect estimates_report.text(analysis) == Model { world, factor }.bad_estimates()
 }
 
-test "both reports match a slow model, to the letter" (world: World, extra: u8) {
+test "show and estimates match a slow model, to the letter" (world: World, extra: u8) {
   expect_as_modeled(world, factor: 2 + Int(extra))
 }
 
-test "both reports match the model where good, bad, whole and partial steps mix" {
+test "show and estimates match the model where good, bad, whole and partial steps mix" {
   for seed in 0..300 { expect_as_modeled(worlds.mixed(seed), factor: 10) }
 }
 
-test "both reports match the model when some workers, or all of them, were stopped" {
+test "show and estimates match the model when some workers, or all of them, were stopped" {
   for seed in 0..100 {
     expect_as_modeled(worlds.mixed(seed).stopping([1, 2]), factor: 10)
     expect_as_modeled(worlds.mixed(seed).stopping([0, 1, 2]), factor: 10)
   }
 }
 
-test "both reports match the model when steps give less than a row for each execution" {
+test "show and estimates match the model when steps give less than a row for each execution" {
   for seed in 0..100 {
     expect_as_modeled(worlds.mixed(seed).seldom_matching(), factor: 10)
   }
