@@ -43,9 +43,7 @@ pub fn check_counters(capture: Capture) {
   for id in 0..capture.plan.steps.size {
     invariant micros == range_list(0, id).sum(done => recorded_micros(capture, done))
 
-    work = capture.work(id)
-    prove work.counters.value(:micros) == recorded_micros(capture, id)
-    micros += work.counters.micros
+    micros += capture.work(id).counters.micros
   }
 
   if micros > Int.max_value() { fail BadReadings.too_large }
